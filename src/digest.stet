@@ -1,0 +1,13 @@
+// Outputs are compared by their SHA-256, so that a large one needn't be held in memory.
+import codec
+import sha256
+
+// In hex, as sha256sum prints it.
+pub type Digest = Text where it.size == 64, it.bytes.all(c => c is '0'..='9' | 'a'..='f')
+
+pub fn of(contents: [u8]) -> Digest { codec.hex(sha256.sha256(contents)) }
+
+// Enough of a digest for a person to tell it from the others in a run.
+pub fn short(digest: Digest) -> Text { digest.first_bytes(12) }
+
+expect short(of("abc")) == "ba7816bf8f01"
