@@ -1,0 +1,57 @@
+// How an agreed round changes a copy's standing.
+import ./ballots { Ballot, Member, RoundsLeft }
+import ./digest { Digest }
+import ./plan { Positive }
+
+pub fn member_after(ballot: Ballot, agreed: Digest, probation: Positive) -> Member {
+  claim result.name == ballot.member.name
+  claim result.probation_left == rounds_left(
+    ballot.member.probation_left,
+    ballot.vote is some(:output(own)) and own == agreed,
+    probation,
+  )
+
+  Member {
+    name: ballot.member.name,
+    probation_left: rounds_left(ballot.member.probation_left, ballot.matches(agreed), probation),
+  }
+}
+
+pub fn rounds_left(before: RoundsLeft, matched: Bool, probation: Positive) -> RoundsLeft {
+  if not matched { probation } else if before > 0 { before - 1 } else { 0 }
+}
+
+// `history` says, for each round so far, whether the copy posted the agreed output in time.
+pub spec fn left_after(history: [Bool], probation: Positive) -> RoundsLeft {
+  matched = history.last() else return 0
+  rounds_left(left_after(history[..history.size - 1], probation), matched, probation)
+}
+
+// So a faulty copy never returns early, and a sound one is never kept out.
+pub proof fn counts_exactly_when_recently_sound(history: [Bool], probation: Positive) {
+  claim (left_after(history, probation) == 0)
+    == every i in 0..history.size { history[i] or i + probation < history.size }
+
+  counts_down_from_last_lapse(history, probation)
+}
+
+proof fn counts_down_from_last_lapse(history: [Bool], probation: Positive) {
+  spec left = left_after(history, probation)
+  spec last_lapse = history.size - 1 - probation + left
+  claim every i in 0..history.size { history[i] or i <= last_lapse }
+  claim left == 0 or (0 <= last_lapse < history.size and not history[last_lapse])
+
+  if history.size > 0 {
+    counts_down_from_last_lapse(history[..history.size - 1], probation)
+  }
+}
+
+test "a lapse during probation starts it again" {
+  var left: RoundsLeft = 0, seen = List<Int>()
+  for matched in [true, false, true, false, true, true, true] {
+    left = rounds_left(left, matched, 2)
+    seen.push(left)
+  }
+
+  expect seen == [0, 2, 1, 2, 1, 0, 0]
+}
