@@ -1,0 +1,62 @@
+// Where a run stands. Nothing here is saved: every wrapper works it out from the plan and the
+// sealed decisions, so a restarted one comes to the same answer as those that never stopped.
+import ./ballots { Member, is_majority }
+import ./decision { Decision }
+import ./digest { Digest }
+import ./plan { Name, Plan, Positive }
+import ./probation { member_after }
+
+pub type Phase = open(round: Positive) | complete | halted(round: Positive)
+
+// Where an agreed state's bytes are.
+pub type Source = initial | posted(round: Positive, backers: List<Name>)
+
+pub data Agreed { state: Digest, source: Source }
+
+pub type Progress {
+  pub readonly plan: Plan,
+  pub readonly phase: Phase,
+  pub readonly members: List<Member>,
+  pub readonly agreed: Agreed,
+}
+  // Nobody ever leaves the roster, so the majority that's needed never shrinks.
+  claim @members.map(member => member.name) == @plan.roster
+
+pub fn Progress.new(plan: Plan, initial_state: Digest) -> Progress {
+  Progress {
+    plan,
+    phase: :open(1),
+    members: plan.roster.map(name => Member { name }),
+    agreed: Agreed { state: initial_state, source: :initial },
+  }
+}
+
+// Returns false unless the decision is for the open round, and has every member's true standing.
+pub fn Progress.advance(edit self, decision: Decision) -> Bool {
+  claim if not result { identical(self, old self) }
+  claim if (old @phase) is not :open(_) { not result }
+  claim if result and decision.outcome is :halted { @phase is :halted(_) }
+  claim @agreed == old @agreed
+    or (decision.ballots.size == @plan.roster.size and is_majority(decision.ballots, @agreed.state))
+  claim if result and decision.outcome is :agreed(state) {
+    @agreed.state == state and every i, ballot in decision.ballots {
+      ballot.member == (old @members)[i]
+        and @members[i] == member_after(ballot, state, @plan.probation)
+    }
+  }
+
+  round = decision.round
+  if @phase != Phase.open(round) { return false }
+  if decision.ballots.map(ballot => ballot.member) != @members { return false }
+
+  match decision.outcome {
+    :halted => @phase = :halted(round)
+    :agreed(state) => {
+      @members = decision.ballots.map(ballot => member_after(ballot, state, @plan.probation))
+      @agreed = Agreed { state, source: :posted(round, decision.backers()) }
+      @phase = if round < @plan.rounds { :open(round + 1) } else { :complete }
+    }
+  }
+
+  true
+}
