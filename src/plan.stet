@@ -1,6 +1,7 @@
 // What is fixed when a run is created, and is the same for all its wrappers.
 import json { Json }
 import time
+import ./digest { Digest }
 
 // Linux allows 255 bytes in a file's name, and a copy's files add up to 8 to the copy's.
 const max_name_bytes = 247
@@ -24,6 +25,7 @@ pub type Positive = Int where it >= 1
 
 pub data Plan {
   roster: Roster,
+  initial_state: Digest,
   rounds: Positive,
   probation: Positive,              // how many rounds in a row an excluded copy has to match
   deadline: time.Milliseconds,      // how long a round stays open

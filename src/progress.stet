@@ -22,12 +22,12 @@ pub type Progress {
   // Nobody ever leaves the roster, so the majority that's needed never shrinks.
   claim @members.map(member => member.name) == @plan.roster
 
-pub fn Progress.new(plan: Plan, initial_state: Digest) -> Progress {
+pub fn Progress.new(plan: Plan) -> Progress {
   Progress {
     plan,
     phase: :open(1),
     members: plan.roster.map(name => Member { name }),
-    agreed: Agreed { state: initial_state, source: :initial },
+    agreed: Agreed { state: plan.initial_state, source: :initial },
   }
 }
 

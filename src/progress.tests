@@ -4,7 +4,8 @@ import ./digest
 
 fn new_run(rounds: Positive) -> Progress {
   roster: List<Name> = ["a", "b", "c"]
-  Progress(Plan { roster, rounds, probation: 2, deadline: 5s, start_within: 0s }, digest.of(""))
+  initial_state = digest.of("")
+  Progress(Plan { roster, initial_state, rounds, probation: 2, deadline: 5s, start_within: 0s })
 }
 
 fn decided(round: Positive, members: [Member], outputs: [Str]) -> Decision {
