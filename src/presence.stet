@@ -1,0 +1,35 @@
+// Which wrappers are running. Each holds a lock on a file of its own, which the kernel releases
+// however the wrapper ends.
+import error
+import io
+import ./plan { Name }
+
+const locks_folder = "wrappers"
+
+// The right to act as one copy, which only one process has at a time.
+pub type CopyLock { pub readonly name: Name, _file: io.File }
+
+pub fn acquire(run: io.Folder, name: Name) -> CopyLock {
+  run.make_folders(locks_folder)
+  file = run.open_to_write(lock_file(name))
+  match Disk.lock(file.handle, 0, 1, :exclusive) {
+    :done => CopyLock { name, _file: file }
+    :failed(:busy) => fail error.other("a wrapper for {name} is already running")
+    :failed(reason) => fail file.error(reason)
+  }
+}
+
+// This only asks, and takes no lock, so it can't keep a wrapper from starting.
+pub fn is_running(run: io.Folder, name: Name) -> Bool {
+  file = run.open(lock_file(name)) catch io.Error { reason: :missing, .. } { return false }
+  match Disk.is_locked(file.handle, 0, 1) {
+    :locked => true
+    :unlocked => false
+    :failed(reason) => fail file.error(reason)
+  }
+}
+
+// Where the holder writes a file before it's published.
+pub fn CopyLock.draft_file(self) -> Text { "{locks_folder}/{@name}.draft" }
+
+fn lock_file(name: Name) -> Text { "{locks_folder}/{name}.lock" }

@@ -1,0 +1,14 @@
+import system { FakeDisk }
+
+test "a copy has one wrapper at a time" with Fs, Disk, FileInfo, FileControl = FakeDisk.new() {
+  run = io.Folder.open_or_create("run")
+  expect not is_running(run, "a")
+
+  held = acquire(run, "a")
+  expect is_running(run, "a") and not is_running(run, "b")
+  expect acquire(run, "a") fails e and "{e}".contains("already running")
+
+  _ = take held
+  expect not is_running(run, "a")
+  expect acquire(run, "a").name == "a"
+}
