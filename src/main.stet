@@ -41,7 +41,8 @@ fn init(path: Path, roster: Roster, options: InitOptions) {
 }
 
 fn print_state(run: RunFolder) -> Phase {
-  latest = Progress(run.plan)
+  var latest = Progress(run.plan)
+  while run.follow(edit latest) is not none {}
   io.write_stdout(run.load(latest.agreed))
   latest.phase
 }

@@ -1,12 +1,19 @@
 // The files that a run's wrappers share. README.md shows their layout.
+//
+// No file is ever changed once it has its name, and nothing here waits for another wrapper.
 import error
+import file_details
 import file_trees
 import io
 import json
 import system
+import time
+import ./ballots { Posting, Vote }
+import ./decision { Decision }
 import ./digest
 import ./plan { Name, Plan }
-import ./progress { Agreed }
+import ./presence { CopyLock }
+import ./progress { Agreed, Progress }
 
 const plan_file = "plan.json"
 const initial_state_file = "initial-state"
@@ -39,6 +46,99 @@ fn damaged(folder: io.Folder, file: Str, why: LogLine) -> error.Error {
   error.other("{folder.name_of(file)} is damaged: {why}")
 }
 
+pub fn RunFolder.join(self, name: Name) -> CopyLock {
+  if not @plan.roster.has(name) { fail error.other("{name} isn't on the roster") }
+  presence.acquire(@folder, name)
+}
+
+pub fn RunFolder.is_running(self, name: Name) -> Bool { presence.is_running(@folder, name) }
+
+// Exclusive creation: the file appears whole, unless its name is taken, and then the first stands.
+// This isn't `save_new`, where a wrapper that froze halfway would keep all the others out.
+fn RunFolder.publish(self, lock: CopyLock, file: Str, contents: [u8]) {
+  draft = lock.draft_file()
+  @folder.remove(draft, durable: false)  // A kill may have left one.
+  @folder.stage(draft, contents, at: draft)
+  @folder.rename_new(draft, file) catch io.Error { reason: :exists, .. } {
+    @folder.remove(draft, durable: false)
+  }
+}
+
+// Returns the round's deadline, which is set by the first wrapper to get here.
+pub fn RunFolder.open_round(self, lock: CopyLock, round: Int) -> Moment {
+  @folder.make_folders(round_folder(round))
+  file = deadline_file(round)
+  if not @folder.exists(file) {
+    @publish(lock, file, "{Clock.now() + @plan.time_allowed(round)}\n")
+  }
+
+  time.parse(@folder.read_text(file).trim()) else fail damaged(@folder, file, "it isn't a time")
+}
+
+pub fn RunFolder.post_output(self, lock: CopyLock, round: Int, output: [u8]) {
+  @publish(lock, output_file(round, lock.name), output)
+}
+
+pub fn RunFolder.post_failure(self, lock: CopyLock, round: Int, why: Str) {
+  @publish(lock, failure_file(round, lock.name), "{why}\n")
+}
+
+pub fn RunFolder.posting(self, round: Int, name: Name) -> Posting? {
+  if @open_vote(output_file(round, name)) is some(output) {
+    return dated(:output(digest.of_file(output)), output)
+  }
+
+  failure = try @open_vote(failure_file(round, name))
+  dated(:failure(failure.read_all().utf8_lossy().trim()), failure)
+}
+
+// Only a regular file is a vote. Junk in its place counts against that copy, and stops no other.
+fn RunFolder.open_vote(self, file: Str) -> io.File? {
+  @folder.open(file) catch io.Error { reason: :missing | :is_folder | :link | :not_file, .. } {
+    return none
+  }
+}
+
+// The kernel sets a file's ctime when it's renamed into place, and at any later change, and a copy
+// can't backdate it. It's looked at after the file is read, so that it covers all that was read.
+fn dated(take vote: Vote, file: io.File) -> Posting {
+  Posting { vote, arrived: file_details.metadata_of(file).changed.moment() }
+}
+
+// Another wrapper may have got there first, so act on what `follow` returns, and not on `proposal`.
+pub fn RunFolder.seal(self, lock: CopyLock, proposal: Decision) {
+  // A power cut mustn't leave a decision without the outputs that it names.
+  @folder.sync(round_folder(proposal.round))
+  @publish(lock, decision_file(proposal.round), "{json.pretty(json.encode(proposal))}\n")
+}
+
+// If the open round has been sealed, moves `run` past it and returns its decision.
+pub fn RunFolder.follow(self, edit run: Progress) -> Decision? {
+  :open(round) = run.phase else return none
+  found = try @read_decision(round)
+  if not run.advance(found) {
+    fail damaged(@folder, decision_file(round), "it doesn't follow from the rounds before it")
+  }
+
+  found
+}
+
+fn RunFolder.read_decision(self, round: Int) -> Decision? {
+  file = decision_file(round)
+  has_next_round = @folder.exists(round_folder(round + 1))
+  saved = @folder.read(file) catch io.Error { reason: :missing, .. } {
+    if has_next_round {
+      fail damaged(@folder, file, "it's gone, though a later round has begun")
+    }
+
+    return none
+  }
+
+  // Its sealer may not have synced it yet, and nobody may act on what a power cut could take back.
+  if not has_next_round { @folder.sync(round_folder(round)) }
+  json.decode_saved<Decision>(saved) catch e { fail damaged(@folder, file, "{e}") }
+}
+
 // Every backer posted the same bytes, so a file that has since been damaged is passed over.
 pub fn RunFolder.load(self, agreed: Agreed) -> List<u8> {
   claim if succeeds { digest.of(result) == agreed.state }
@@ -63,3 +163,6 @@ pub fn RunFolder.load(self, agreed: Agreed) -> List<u8> {
 
 fn round_folder(round: Int) -> Text { "round-{round.zero_pad(6)}" }
 fn output_file(round: Int, name: Name) -> Text { "{round_folder(round)}/{name}.output" }
+fn failure_file(round: Int, name: Name) -> Text { "{round_folder(round)}/{name}.failure" }
+fn deadline_file(round: Int) -> Text { "{round_folder(round)}/deadline" }
+fn decision_file(round: Int) -> Text { "{round_folder(round)}/decision.json" }

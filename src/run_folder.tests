@@ -1,0 +1,79 @@
+import system { FakeDisk }
+import tasks
+import unix
+import ./decision { Seat, decide }
+
+with Fs, Disk, FileInfo, FileControl = FakeDisk.new(), Process = unix.FakeProcess.new()
+
+// A run in whose first round a and b have posted x.
+fn two_votes_in() -> RunFolder {
+  roster: List<Name> = ["a", "b", "c"]
+  initial_state = digest.of("")
+  create(
+    "run",
+    Plan { roster, initial_state, rounds: 2, probation: 1, deadline: 5s, start_within: 0s },
+    "",
+  )
+  run = RunFolder(io.Folder.open_to_edit("run"))
+  for name in roster[..2] {
+    lock = run.join(name)
+    _ = run.open_round(lock, 1)
+    run.post_output(lock, 1, "x")
+  }
+
+  run
+}
+
+fn RunFolder.seal_as(self, name: Name) {
+  lock = @join(name)
+  seats = Progress(@plan).members.map(member => Seat { member, posting: @posting(1, member.name) })
+  @seal(lock, decide(1, seats, @open_round(lock, 1), name))
+}
+
+test "the first deadline, vote and seal stand" {
+  run = two_votes_in()
+  lock = run.join("a")
+  deadline = run.open_round(lock, 1)
+  _ = tasks.sleep(1s)
+  expect run.open_round(lock, 1) == deadline
+
+  run.post_output(lock, 1, "y")
+  expect run.posting(1, "a")?.vote == Vote.output(digest.of("x"))
+
+  run.seal_as("b")
+  run.seal_as("c")
+  expect run.read_decision(1)?.sealed_by == "b"
+}
+
+test "a failure is a vote, and a folder or a link isn't" {
+  run = two_votes_in()
+  if each(true, false) {
+    io.make_folders("run/round-000001/c.output")
+  } else {
+    file_details.make_symlink("a.output", "run/round-000001/c.output")
+  }
+
+  expect run.posting(1, "c") is none
+  run.post_failure(run.join("c"), 1, "it exited with 1")
+  expect run.posting(1, "c")?.vote == Vote.failure("it exited with 1")
+}
+
+test "the agreed state is loaded from any backer that still holds it" {
+  run = two_votes_in()
+  run.seal_as("c")
+  var latest = Progress(run.plan)
+  expect run.follow(edit latest) is not none
+
+  io.save("run/round-000001/a.output", "y")
+  expect run.load(latest.agreed) == "x".bytes
+  io.remove("run/round-000001/b.output")
+  expect run.load(latest.agreed) fails e and "{e}".contains("no copy of the agreed state")
+}
+
+test "a round whose decision was removed isn't decided again" {
+  run = two_votes_in()
+  run.seal_as("a")
+  _ = run.open_round(run.join("a"), 2)
+  io.remove("run/round-000001/decision.json")
+  expect run.read_decision(1) fails e and "{e}".contains("it's gone")
+}
