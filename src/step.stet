@@ -1,0 +1,54 @@
+// Runs the operator's calculation, which reads a state and prints the next.
+import exec
+import ./plan { Name }
+
+pub data Step { command: Command, max_output_bytes: Int }
+
+pub type Attempt = output(List<u8>) | failure(why: Text) | out_of_time
+
+// Fails if the step can't be started. That's no fault of the calculation, so it isn't a vote.
+pub fn Step.run(self, name: Name, round: Int, state: [u8], time_left: Duration) -> Attempt {
+  if time_left <= 0s { return :out_of_time }
+
+  options = exec.Start {
+    error: :inherit,
+    // Nothing that a step starts outlives it. The wait is for the tail of a pipeline.
+    group: :tree(100ms),
+    env: [
+      exec.Variable { name: "VOTE_COPY", value: name },
+      exec.Variable { name: "VOTE_ROUND", value: "{round}" },
+    ],
+  }
+
+  ended = exec.run(
+    @command,
+    options,
+    timeout: time_left,
+    max_output_bytes: @max_output_bytes,
+    input: state,
+    stop: exec.StopOptions { grace: 0s },  // Any grace would come out of the next round's time.
+  ) catch e {
+    return match e.result.status {
+      :timed_out => :out_of_time
+      :too_large => :failure("it printed over {@max_output_bytes} bytes")
+      :needs_terminal => :failure("it tried to use the terminal")
+      :exited(_) | :killed(_) => :failure(why_failed(e.result.status))
+      :not_runnable | :failed(_) | :canceled => fail e
+    }
+  }
+
+  if ended.output_if_ok() is some(output) {
+    :output(output)
+  } else {
+    :failure(why_failed(ended.status))
+  }
+}
+
+fn why_failed(status: exec.ExitStatus) -> Text {
+  match status {
+    :exited(0) => "it left a process running"
+    :exited(code) => "it exited with {code}"
+    :killed(signal) => "it was killed by signal {signal}"
+    else => panic("the step ended by itself")
+  }
+}
