@@ -1,14 +1,20 @@
 import cli
+import exec
 import io
+import system
 import ./digest
-import ./plan { Plan, Positive, Roster }
+import ./plan { Name, Plan, Positive, Roster }
 import ./progress { Phase, Progress }
 import ./run_folder { RunFolder }
+import ./step { Step }
+import ./wrapper
 
 // Lets redundant copies of a calculation vote on each round through shared files.
 type Action =
   | init(folder: cli.File, copies: Roster, InitOptions)  // create a run's folder
-  | state(folder: cli.File)                              // print the latest agreed state
+  // take part as one copy. Put -- before the step, which reads a state and prints the next
+  | run(folder: cli.File, name: Name, step: cli.Setting, arguments: List<Text>, RunOptions)
+  | state(folder: cli.File)  // print the latest agreed state
 
 data InitOptions {
   rounds: Positive,             // how many rounds to play
@@ -20,7 +26,12 @@ data InitOptions {
   where deadline >= 1ms, "--deadline must be at least 1ms",
     start_within >= 0s, "--start-within can't be negative"
 
+data RunOptions {
+  max_output: Size?,  // count it as a failure if the step prints more than this
+}
+
 Action is cli.Cli
+RunOptions is cli.Cli { max_output as "--max-output BYTES" }
 
 const halted_code: u8 = 1
 const error_code: u8 = 2
@@ -64,7 +75,15 @@ fn perform(action: Action) -> u8 {
       init(folder.path(), copies, options)
       0
     }
-    :state(folder) => report(print_state(RunFolder(io.Folder.open_to_read(folder.path()))))
+    :run(folder, name, program, arguments, options) => {
+      calculation = Step {
+        command: exec.any_program(program.setting(), arguments),
+        max_output_bytes: options.max_output else system.no_limit,
+      }
+
+      report(wrapper.take_part(run_folder.open_to_edit(folder.path()), name, calculation))
+    }
+    :state(folder) => report(print_state(run_folder.open_to_read(folder.path())))
   }
 }
 

@@ -4,6 +4,7 @@
 import error
 import file_details
 import file_trees
+import file_watch { TreeWatch }
 import io
 import json
 import system
@@ -18,7 +19,7 @@ import ./progress { Agreed, Progress }
 const plan_file = "plan.json"
 const initial_state_file = "initial-state"
 
-pub type RunFolder { folder: io.Folder, pub readonly plan: Plan }
+pub type RunFolder { path: Path, folder: io.Folder, pub readonly plan: Plan }
 
 // The folder appears whole or not at all, and never takes the place of one that's in use.
 pub fn create(path: Path, plan: Plan, initial_state: [u8]) {
@@ -34,12 +35,15 @@ pub fn create(path: Path, plan: Plan, initial_state: [u8]) {
   })
 }
 
-pub fn RunFolder.new(take folder: io.Folder) -> RunFolder {
+pub fn open_to_read(path: Path) -> RunFolder { with_plan(path, io.Folder.open_to_read(path)) }
+pub fn open_to_edit(path: Path) -> RunFolder { with_plan(path, io.Folder.open_to_edit(path)) }
+
+fn with_plan(path: Path, take folder: io.Folder) -> RunFolder {
   plan = json.decode_saved<Plan>(folder.read(plan_file)) catch json.Error(e) {
     fail damaged(folder, plan_file, "{e}")
   }
 
-  RunFolder { folder, plan }
+  RunFolder { path, folder, plan }
 }
 
 fn damaged(folder: io.Folder, file: Str, why: LogLine) -> error.Error {
@@ -104,6 +108,18 @@ fn RunFolder.open_vote(self, file: Str) -> io.File? {
 fn dated(take vote: Vote, file: io.File) -> Posting {
   Posting { vote, arrived: file_details.metadata_of(file).changed.moment() }
 }
+
+// Returns none if the machine is out of inotify watches. They only make a wrapper react sooner.
+pub fn RunFolder.watch(self, round: Int) -> TreeWatch? {
+  file_watch.watch_tree(
+    "{@path}/{round_folder(round)}",
+    [],
+  ) catch io.Error { reason: :too_many, .. } {
+    return none
+  }
+}
+
+pub fn RunFolder.is_sealed(self, round: Int) -> Bool { @folder.exists(decision_file(round)) }
 
 // Another wrapper may have got there first, so act on what `follow` returns, and not on `proposal`.
 pub fn RunFolder.seal(self, lock: CopyLock, proposal: Decision) {

@@ -14,7 +14,7 @@ fn two_votes_in() -> RunFolder {
     Plan { roster, initial_state, rounds: 2, probation: 1, deadline: 5s, start_within: 0s },
     "",
   )
-  run = RunFolder(io.Folder.open_to_edit("run"))
+  run = open_to_edit("run")
   for name in roster[..2] {
     lock = run.join(name)
     _ = run.open_round(lock, 1)

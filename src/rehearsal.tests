@@ -1,0 +1,44 @@
+// Helpers for tests that run real wrappers on a simulated machine.
+import io
+import system
+import tasks
+import server/scenarios { CommandResult, HostProcess, run_command, start_command }
+import ./main
+
+// The step adds the round's number to the state. Its nth argument is how it behaves in round n.
+pub type Behavior = ok | slow | wrong | crash | hang
+
+fn calculate() -> u8 {
+  round = Env.get("VOTE_ROUND")?.to_int() else panic("the wrapper sets the round")
+  behavior = Behavior.from_name(Env.args().get(round - 1) else "ok") else panic("it's a behavior")
+  state = io.read_stdin()
+  if behavior is :slow { _ = tasks.sleep(1s) }
+  if behavior is :hang { _ = tasks.sleep(1h) }
+  io.write_stdout(concat([state, if behavior is :wrong { "X" } else { "{round}" }]))
+  if behavior is :crash { 7 } else { 0 }
+}
+
+// Creates a run of `copies`, with the initial state 0, a 2 s deadline and a probation of 2 rounds.
+pub fn with_run(copies: Str, rounds: Int, scene: fn()) {
+  scenarios.run(
+    main.main,
+    autostart: false,
+    files: [("seed", "0")],
+    other_programs: _ => calculate() catch _ { 1 },
+    () => {
+      options = "--rounds {rounds} --state seed --probation 2 --deadline 2s --start-within 3s"
+      expect run_command("init run {copies} {options}") == CommandResult {}
+      scene()
+    },
+  )
+}
+
+pub fn start_copy(name: Str, behaviors: Str = "") -> HostProcess {
+  start_command("run run {name} -- calc {behaviors}")
+}
+
+pub fn all_exit_with(code: Int, copies: [HostProcess]) -> Bool {
+  copies.all(process => process.wait_for_exit(1m) == code)
+}
+
+pub fn agreed_state() -> Text { run_command("state run").stdout }

@@ -1,0 +1,73 @@
+// One copy's part in a run. No wrapper leads, so any of them may stop or freeze at any point.
+import file_watch { TreeWatch }
+import tasks
+import ./ballots { Member }
+import ./decision { Seat, decide, is_due }
+import ./plan { Name, Positive }
+import ./presence { CopyLock }
+import ./progress { Agreed, Phase, Progress }
+import ./run_folder { RunFolder }
+import ./step { Step }
+
+// A watch doesn't report that a wrapper has died or that the clock was set.
+const recheck_interval = 250ms
+
+type Wrapper { run: read RunFolder, step: read Step, lock: CopyLock }
+
+// Plays until the run is complete or has halted.
+pub fn take_part(run: RunFolder, name: Name, calculation: Step) -> Phase {
+  wrapper = Wrapper { run, step: calculation, lock: run.join(name) }
+  var latest = Progress(run.plan)
+  while latest.phase is :open(round) {
+    if run.follow(edit latest) is none { wrapper.play(round, latest) }
+  }
+
+  latest.phase
+}
+
+fn Wrapper.play(self, round: Positive, latest: Progress) {
+  deadline = @run.open_round(@lock, round)
+
+  // A wrapper that was restarted may have voted already.
+  if @run.posting(round, @lock.name) is none { @vote(round, latest.agreed, deadline) }
+  @see_sealed(round, latest.members, deadline)
+}
+
+// No copy keeps a state of its own, which is how one that was outvoted is brought back.
+fn Wrapper.vote(self, round: Positive, agreed: Agreed, deadline: Moment) {
+  state = @run.load(agreed)
+  match @step.run(@lock.name, round, state, deadline - Clock.now()) {
+    :output(output) => @run.post_output(@lock, round, output)
+    :failure(why) => @run.post_failure(@lock, round, why)
+    :out_of_time => {}
+  }
+}
+
+// Waits until the round is due and seals it, unless another wrapper does so first.
+fn Wrapper.see_sealed(self, round: Positive, members: [Member], deadline: Moment) {
+  var watch = @run.watch(round), seats = members.map(member => Seat { member })
+  while not @run.is_sealed(round) {
+    // The time is read first. If it's past the deadline, the look then finds every timely vote.
+    now = Clock.now()
+    for edit seat in seats { @look_at(round, edit seat) }
+    if is_due(seats, deadline, now) {
+      return @run.seal(@lock, decide(round, seats, deadline, @lock.name))
+    }
+
+    wait_for_change(edit watch, min(deadline - now, recheck_interval))
+  }
+}
+
+fn Wrapper.look_at(self, round: Positive, edit seat: Seat) {
+  if seat.posting is not none { return }
+  seat.is_running = @run.is_running(seat.member.name)
+  seat.posting = @run.posting(round, seat.member.name)
+}
+
+fn wait_for_change(edit watch: TreeWatch?, longest: Duration) {
+  if edit watch is some(folder) {
+    _ = tasks.limit_waits(longest, () => folder.next())
+  } else {
+    _ = tasks.sleep(longest)
+  }
+}

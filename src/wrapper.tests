@@ -1,0 +1,63 @@
+import server/scenarios { CommandResult, main_host, read_file, run_command, wait }
+import ./rehearsal { agreed_state, all_exit_with, start_copy, with_run }
+
+with scenarios
+
+test "copies that are started apart complete the run" {
+  with_run("a b c", 3, () => {
+    a = start_copy("a")
+    wait(3s)
+    expect all_exit_with(0, [a, start_copy("b"), start_copy("c")])
+    expect run_command("state run") == CommandResult { stdout: "0123" }
+  })
+}
+
+test "an outvoted copy's next step starts from the agreed state" {
+  with_run("a b c", 2, () => {
+    faulty = start_copy("c", each("wrong", "crash", "hang"))
+    expect all_exit_with(0, [start_copy("a"), start_copy("b"), faulty])
+    expect read_file("run/round-000002/c.output") == "012"
+  })
+}
+
+test "without a majority everyone halts, and a restart doesn't go on" {
+  with_run("a b c", 3, () => {
+    halt = "vote: HALTED: round 2 had no majority\n"
+    copies = [start_copy("a"), start_copy("b", "ok wrong"), start_copy("c", "ok crash")]
+    expect all_exit_with(1, copies) and copies.all(process => process.stderr() == halt)
+
+    expect all_exit_with(1, [start_copy("b"), start_copy("c")])
+    expect read_file("run/round-000003/deadline") is none
+    expect run_command("state run") == CommandResult { exit_code: 1, stdout: "01", stderr: halt }
+  })
+}
+
+test "a restarted copy doesn't vote twice" {
+  with_run("a b c", 1, () => {
+    first = start_copy("a", "wrong")
+    wait(1s)
+    first.signal(:kill)
+    wait(100ms)
+    expect all_exit_with(1, [start_copy("a"), start_copy("b")])
+    expect agreed_state() == "0"
+  })
+}
+
+test "a stranger, or a second wrapper for one copy, is turned away" {
+  with_run("a b c", 1, () => {
+    a = start_copy("a")
+    wait(1s)
+    expect run_command("run run a calc")
+      == CommandResult { exit_code: 2, stderr: "vote: a wrapper for a is already running\n" }
+    expect run_command("run run d calc")
+      == CommandResult { exit_code: 2, stderr: "vote: \"d\" isn't on the roster\n" }
+    expect all_exit_with(1, [a])
+  })
+}
+
+test "a machine that's out of watches still completes the run" {
+  with_run("a b c", 2, () => {
+    main_host().edit_disk((edit disk) => { disk.max_watches = 0 })
+    expect all_exit_with(0, [start_copy("a"), start_copy("b"), start_copy("c", "slow")])
+  })
+}
