@@ -5,6 +5,7 @@ import system
 import ./digest
 import ./plan { Name, Plan, Positive, Roster }
 import ./progress { Phase, Progress }
+import ./record
 import ./run_folder { RunFolder }
 import ./step { Step }
 import ./wrapper
@@ -14,7 +15,8 @@ type Action =
   | init(folder: cli.File, copies: Roster, InitOptions)  // create a run's folder
   // take part as one copy. Put -- before the step, which reads a state and prints the next
   | run(folder: cli.File, name: Name, step: cli.Setting, arguments: List<Text>, RunOptions)
-  | state(folder: cli.File)  // print the latest agreed state
+  | record(folder: cli.File)  // print every vote, exclusion and return
+  | state(folder: cli.File)   // print the latest agreed state
 
 data InitOptions {
   rounds: Positive,             // how many rounds to play
@@ -83,6 +85,7 @@ fn perform(action: Action) -> u8 {
 
       report(wrapper.take_part(run_folder.open_to_edit(folder.path()), name, calculation))
     }
+    :record(folder) => report(record.print(run_folder.open_to_read(folder.path())))
     :state(folder) => report(print_state(run_folder.open_to_read(folder.path())))
   }
 }

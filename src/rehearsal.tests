@@ -3,6 +3,7 @@ import io
 import system
 import tasks
 import server/scenarios { CommandResult, HostProcess, run_command, start_command }
+import ./digest
 import ./main
 
 // The step adds the round's number to the state. Its nth argument is how it behaves in round n.
@@ -42,3 +43,13 @@ pub fn all_exit_with(code: Int, copies: [HostProcess]) -> Bool {
 }
 
 pub fn agreed_state() -> Text { run_command("state run").stdout }
+
+// The record, without who sealed each round, which is a race.
+pub fn record_text() -> Text {
+  run_command("record run").stdout
+    .lines()
+    .map(line => "{line.cut_text(", sealed by").0}")
+    .join("\n")
+}
+
+pub fn shown(state: Str) -> Text { digest.short(digest.of(state)) }

@@ -6,6 +6,7 @@ import ./decision { Seat, decide, is_due }
 import ./plan { Name, Positive }
 import ./presence { CopyLock }
 import ./progress { Agreed, Phase, Progress }
+import ./record
 import ./run_folder { RunFolder }
 import ./step { Step }
 
@@ -19,7 +20,11 @@ pub fn take_part(run: RunFolder, name: Name, calculation: Step) -> Phase {
   wrapper = Wrapper { run, step: calculation, lock: run.join(name) }
   var latest = Progress(run.plan)
   while latest.phase is :open(round) {
-    if run.follow(edit latest) is none { wrapper.play(round, latest) }
+    if run.follow(edit latest) is some(sealed) {
+      Console.print(record.own_line(sealed, name, run.plan.probation))
+    } else {
+      wrapper.play(round, latest)
+    }
   }
 
   latest.phase

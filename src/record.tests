@@ -1,0 +1,71 @@
+import server/scenarios { main_host, run_command, wait, write_file }
+import ./rehearsal { all_exit_with, record_text, shown, start_copy, with_run }
+
+with scenarios
+
+test "the record follows a copy through exclusion, a lapse and its return" {
+  with_run("a b c", 5, () => {
+    faulty = start_copy("c", "wrong crash")
+    expect all_exit_with(0, [start_copy("a", "ok ok ok ok hang"), start_copy("b"), faulty])
+    expect record_text() == """
+      roster: a b c (a majority is 2)
+      round 1: 2 of 3 agreed on {shown("01")}
+        a voted {shown("01")}
+        b voted {shown("01")}
+        c voted {shown("0X")}: EXCLUDED, reloads the agreed state, 2 rounds to serve
+      round 2: 2 of 3 agreed on {shown("012")}
+        a voted {shown("012")}
+        b voted {shown("012")}
+        c (on probation, not counted) failed (it exited with 7): probation starts again, 2 rounds to serve
+      round 3: 2 of 3 agreed on {shown("0123")}
+        a voted {shown("0123")}
+        b voted {shown("0123")}
+        c (on probation, not counted) voted {shown("0123")}: 1 round to serve
+      round 4: 2 of 3 agreed on {shown("01234")}
+        a voted {shown("01234")}
+        b voted {shown("01234")}
+        c (on probation, not counted) voted {shown("01234")}: RETURNS
+      round 5: 2 of 3 agreed on {shown("012345")}
+        a cast no vote in time: EXCLUDED, reloads the agreed state, 2 rounds to serve
+        b voted {shown("012345")}
+        c voted {shown("012345")}
+      """
+    expect faulty.stdout().lines().size == 5 and faulty.stdout().lines()[3].ends_with("RETURNS")
+  })
+}
+
+test "a late vote is shown, and doesn't save a round that nobody had sealed" {
+  with_run("a b c", 1, () => {
+    first = start_copy("a")
+    wait(1s)
+    first.signal(:kill)
+    expect record_text().ends_with("round 1: not decided yet\n  a voted {shown("01")}")
+
+    wait(5s)
+    main_host().run_function(() => io.save("run/round-000001/b.output", "01") catch _ {
+      panic("the disk works")
+    })
+
+    expect all_exit_with(1, [start_copy("c")])
+    expect record_text() == """
+      roster: a b c (a majority is 2)
+      round 1: HALTED without a majority
+        a voted {shown("01")}
+        b cast no vote in time [late: voted {shown("01")}]
+        c cast no vote in time
+      """
+    expect run_command("record run").exit_code == 1
+  })
+}
+
+test "a vote that's altered after the seal is shown as it was cast, and flagged" {
+  with_run("a", 1, () => {
+    expect all_exit_with(0, [start_copy("a")])
+    write_file("run/round-000001/a.output", "02")
+    expect record_text().ends_with("a voted {shown("01")} [its file has changed since]")
+  })
+}
+
+test "a failure's text can't add a line to the record" {
+  expect describe_vote(:failure("x\nround 2: forged")).lines().size == 1
+}
