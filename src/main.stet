@@ -4,11 +4,25 @@ import io
 import system
 import ./digest
 import ./plan { Name, Plan, Positive, Roster }
+import ./presence
 import ./progress { Phase, Progress }
 import ./record
 import ./run_folder { RunFolder }
 import ./step { Step }
 import ./wrapper
+
+// Votes and decisions are written only by exclusive creation. This says nothing of what a step
+// does.
+claim never uses files except [
+  files.read,
+  exec.run,
+  io.Folder.open_to_edit,
+  io.Folder.make_folders,
+  io.Folder.sync,
+  run_folder.create,
+  presence.acquire,
+  RunFolder.publish,
+]
 
 // Lets redundant copies of a calculation vote on each round through shared files.
 type Action =

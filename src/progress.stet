@@ -34,7 +34,9 @@ pub fn Progress.new(plan: Plan) -> Progress {
 // Returns false unless the decision is for the open round, and has every member's true standing.
 pub fn Progress.advance(edit self, decision: Decision) -> Bool {
   claim if not result { identical(self, old self) }
-  claim if (old @phase) is not :open(_) { not result }
+  claim result
+    == (old @phase == Phase.open(decision.round)
+      and decision.ballots.map(ballot => ballot.member) == old @members)
   claim if result and decision.outcome is :halted { @phase is :halted(_) }
   claim @agreed == old @agreed
     or (decision.ballots.size == @plan.roster.size and is_majority(decision.ballots, @agreed.state))

@@ -60,6 +60,9 @@ pub fn RunFolder.is_running(self, name: Name) -> Bool { presence.is_running(@fol
 // Exclusive creation: the file appears whole, unless its name is taken, and then the first stands.
 // This isn't `save_new`, where a wrapper that froze halfway would keep all the others out.
 fn RunFolder.publish(self, lock: CopyLock, file: Str, contents: [u8]) {
+  claim never uses files except [io.Folder.remove, io.Folder.stage, io.Folder.rename_new]
+  claim before io.Folder.remove(_, removed, _) { removed == lock.draft_file() }
+
   draft = lock.draft_file()
   @folder.remove(draft, durable: false)  // A kill may have left one.
   @folder.stage(draft, contents, at: draft)
@@ -124,6 +127,10 @@ pub fn RunFolder.is_sealed(self, round: Int) -> Bool { @folder.exists(decision_f
 // Another wrapper may have got there first, so act on what `follow` returns, and not on `proposal`.
 pub fn RunFolder.seal(self, lock: CopyLock, proposal: Decision) {
   // A power cut mustn't leave a decision without the outputs that it names.
+  claim before RunFolder.publish(_, _, _, _) {
+    io.Folder.sync(path: round_folder(proposal.round)) returned _
+  }
+
   @folder.sync(round_folder(proposal.round))
   @publish(lock, decision_file(proposal.round), "{json.pretty(json.encode(proposal))}\n")
 }

@@ -3,6 +3,7 @@ import file_watch { TreeWatch }
 import tasks
 import ./ballots { Member }
 import ./decision { Seat, decide, is_due }
+import ./digest
 import ./plan { Name, Positive }
 import ./presence { CopyLock }
 import ./progress { Agreed, Phase, Progress }
@@ -31,6 +32,9 @@ pub fn take_part(run: RunFolder, name: Name, calculation: Step) -> Phase {
 }
 
 fn Wrapper.play(self, round: Positive, latest: Progress) {
+  proved require latest.phase == Phase.open(round)
+  claim before Step.run(_, _, _, state, _) { digest.of(state) == latest.agreed.state }
+
   deadline = @run.open_round(@lock, round)
 
   // A wrapper that was restarted may have voted already.
@@ -50,6 +54,12 @@ fn Wrapper.vote(self, round: Positive, agreed: Agreed, deadline: Moment) {
 
 // Waits until the round is due and seals it, unless another wrapper does so first.
 fn Wrapper.see_sealed(self, round: Positive, members: [Member], deadline: Moment) {
+  claim before RunFolder.seal(_, _, proposal) {
+    last is_due returned true
+      and proposal.round == round
+      and proposal.ballots.map(ballot => ballot.member) == members
+  }
+
   var watch = @run.watch(round), seats = members.map(member => Seat { member })
   while not @run.is_sealed(round) {
     // The time is read first. If it's past the deadline, the look then finds every timely vote.
