@@ -8,7 +8,6 @@ import file_watch { TreeWatch }
 import io
 import json
 import system
-import time
 import ./ballots { Posting, Vote }
 import ./decision { Decision }
 import ./digest
@@ -76,10 +75,11 @@ pub fn RunFolder.open_round(self, lock: CopyLock, round: Int) -> Moment {
   @folder.make_folders(round_folder(round))
   file = deadline_file(round)
   if not @folder.exists(file) {
-    @publish(lock, file, "{Clock.now() + @plan.time_allowed(round)}\n")
+    @publish(lock, file, "{json.encode(Clock.now() + @plan.time_allowed(round))}\n")
   }
 
-  time.parse(@folder.read_text(file).trim()) else fail damaged(@folder, file, "it isn't a time")
+  saved = @folder.read(file)
+  json.decode<Moment>(saved) catch e { fail damaged(@folder, file, "{e}") }
 }
 
 pub fn RunFolder.post_output(self, lock: CopyLock, round: Int, output: [u8]) {
@@ -187,5 +187,5 @@ pub fn RunFolder.load(self, agreed: Agreed) -> List<u8> {
 fn round_folder(round: Int) -> Text { "round-{round.zero_pad(6)}" }
 fn output_file(round: Int, name: Name) -> Text { "{round_folder(round)}/{name}.output" }
 fn failure_file(round: Int, name: Name) -> Text { "{round_folder(round)}/{name}.failure" }
-fn deadline_file(round: Int) -> Text { "{round_folder(round)}/deadline" }
+fn deadline_file(round: Int) -> Text { "{round_folder(round)}/deadline.json" }
 fn decision_file(round: Int) -> Text { "{round_folder(round)}/decision.json" }

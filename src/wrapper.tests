@@ -27,7 +27,7 @@ test "without a majority everyone halts, and a restart doesn't go on" {
     expect all_exit_with(1, copies) and copies.all(process => process.stderr() == halt)
 
     expect all_exit_with(1, [start_copy("b"), start_copy("c")])
-    expect read_file("run/round-000003/deadline") is none
+    expect read_file("run/round-000003/deadline.json") is none
     expect run_command("state run") == CommandResult { exit_code: 1, stdout: "01", stderr: halt }
   })
 }
@@ -59,5 +59,12 @@ test "a machine that's out of watches still completes the run" {
   with_run("a b c", 2, () => {
     main_host().edit_disk((edit disk) => { disk.max_watches = 0 })
     expect all_exit_with(0, [start_copy("a"), start_copy("b"), start_copy("c", "slow")])
+  })
+}
+
+test "a deadline may be as good as forever" {
+  with_run("a", 1, () => {
+    expect run_command("init patient a --rounds 1 --deadline 300000000h").exit_code == 0
+    expect run_command("run patient a calc").exit_code == 0
   })
 }
