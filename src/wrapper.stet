@@ -14,6 +14,9 @@ import ./step { Step }
 // A watch doesn't report that a wrapper has died or that the clock was set.
 const recheck_interval = 250ms
 
+// For a wrapper with no watch. Until it notices a seal, the next round's time is running out.
+const polling_interval = 10ms
+
 type Wrapper { run: read RunFolder, step: read Step, lock: CopyLock }
 
 // Plays until the run is complete or has halted.
@@ -69,7 +72,7 @@ fn Wrapper.see_sealed(self, round: Positive, members: [Member], deadline: Moment
       return @run.seal(@lock, decide(round, seats, deadline, @lock.name))
     }
 
-    wait_for_change(edit watch, min(deadline - now, recheck_interval))
+    wait_for_change(edit watch, deadline - now)
   }
 }
 
@@ -81,8 +84,8 @@ fn Wrapper.look_at(self, round: Positive, edit seat: Seat) {
 
 fn wait_for_change(edit watch: TreeWatch?, longest: Duration) {
   if edit watch is some(folder) {
-    _ = tasks.limit_waits(longest, () => folder.next())
+    _ = tasks.limit_waits(min(longest, recheck_interval), () => folder.next())
   } else {
-    _ = tasks.sleep(longest)
+    _ = tasks.sleep(min(longest, polling_interval))
   }
 }

@@ -1,4 +1,4 @@
-import server/scenarios { CommandResult, main_host, read_file, run_command, wait }
+import server/scenarios { CommandResult, main_host, read_file, run_command, start_command, wait }
 import ./rehearsal { agreed_state, all_exit_with, start_copy, with_run }
 
 with scenarios
@@ -59,6 +59,21 @@ test "a machine that's out of watches still completes the run" {
   with_run("a b c", 2, () => {
     main_host().edit_disk((edit disk) => { disk.max_watches = 0 })
     expect all_exit_with(0, [start_copy("a"), start_copy("b"), start_copy("c", "slow")])
+  })
+}
+
+test "without watches, a short deadline doesn't make a sound copy late" {
+  with_run("a b c", 1, () => {
+    main_host().edit_disk((edit disk) => { disk.max_watches = 0 })
+    expect run_command("init brisk a b c --rounds 5 --deadline 200ms").exit_code == 0
+    a = start_command("run brisk a calc")
+    wait(50ms)
+    expect all_exit_with(0, [
+      a,
+      start_command("run brisk b calc"),
+      start_command("run brisk c calc"),
+    ])
+    expect a.stdout().count("3 of 3 agreed") == 5
   })
 }
 
