@@ -13,3 +13,15 @@
 5. A copy that dissents, fails or is late is excluded, and counts again only after a whole probation. A copy that agrees in time is never excluded.
 6. Every step starts from the agreed state, so a faulty output is never carried into the next round.
 7. The record shows every vote, exclusion and return.
+
+## Other rules that a user would notice
+- A copy on probation is waited for only while its wrapper is running. So a dead copy delays one round, and a hung or frozen one delays each round to its deadline.
+- A wrapper on probation may still open and seal rounds. Only its vote doesn't count.
+- A halted round excludes and returns nobody, since it doesn't show who was right.
+- A copy votes once in a round, even if its wrapper is restarted. A restarted wrapper prints the earlier rounds again as it catches up.
+- A step fails if it exits with another code than 0, is killed, or leaves a process running for over 100 ms. One that's stopped at the deadline posts nothing.
+- If a step can't be started at all, its wrapper exits with 2 without voting, so a mistyped command can be tried again.
+- Deadlines are on the wall clock, and keep running while every wrapper is down. A run that's resumed after its open round's deadline halts, unless a majority had already voted. Setting the clock shortens or lengthens the open round.
+- A vote's time is as exact as the file system's, usually to a few milliseconds. Copying, touching or changing the mode of a vote before the seal dates it anew.
+- A damaged decision, or one that's missing before a later round, is an error, and is never decided again. A damaged output is passed over while another backer's is intact, and the record flags it.
+- `init` needs a new or empty folder, in one that exists. Nothing is ever cleared out of a run's folder, so it grows by every copy's output in each round.
