@@ -23,6 +23,9 @@ pub type Progress {
   claim @members.map(member => member.name) == @plan.roster
 
 pub fn Progress.new(plan: Plan) -> Progress {
+  claim result.phase == Phase.open(1) and result.agreed.state == plan.initial_state
+  claim every member in result.members { member.probation_left == 0 }
+
   Progress {
     plan,
     phase: :open(1),
@@ -38,6 +41,8 @@ pub fn Progress.advance(edit self, decision: Decision) -> Bool {
     == (old @phase == Phase.open(decision.round)
       and decision.ballots.map(ballot => ballot.member) == old @members)
   claim if result and decision.outcome is :halted { @phase is :halted(_) }
+  claim if result and @phase is :open(next) { next == decision.round + 1 }
+  claim if result and @phase is :complete { decision.round >= @plan.rounds }
   claim @agreed == old @agreed
     or (decision.ballots.size == @plan.roster.size and is_majority(decision.ballots, @agreed.state))
   claim if result and decision.outcome is :agreed(state) {

@@ -59,6 +59,7 @@ fn Wrapper.vote(self, round: Positive, agreed: Agreed, deadline: Moment) {
 fn Wrapper.see_sealed(self, round: Positive, members: [Member], deadline: Moment) {
   claim before RunFolder.seal(_, _, proposal) {
     last is_due returned true
+      and decide(deadline: deadline) returned proposal
       and proposal.round == round
       and proposal.ballots.map(ballot => ballot.member) == members
   }
