@@ -54,6 +54,15 @@ const error_code: u8 = 2
 const unfinished_code: u8 = 3
 
 fn init(path: Path, roster: Roster, options: InitOptions) {
+  claim before run_folder.create(_, saved, state) {
+    saved.roster == roster
+      and saved.initial_state == digest.of(state)
+      and saved.rounds == options.rounds
+      and saved.probation == options.probation
+      and saved.deadline == options.deadline
+      and saved.start_within == options.start_within
+  }
+
   initial_state = if options.state is some(file) { io.read(file.path()) } else { List<u8>() }
   new_plan = Plan {
     roster,

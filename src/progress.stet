@@ -23,6 +23,7 @@ pub type Progress {
   claim @members.map(member => member.name) == @plan.roster
 
 pub fn Progress.new(plan: Plan) -> Progress {
+  claim result.plan == plan
   claim result.phase == Phase.open(1) and result.agreed.state == plan.initial_state
   claim every member in result.members { member.probation_left == 0 }
 
@@ -36,6 +37,7 @@ pub fn Progress.new(plan: Plan) -> Progress {
 
 // Returns false unless the decision is for the open round, and has every member's true standing.
 pub fn Progress.advance(edit self, decision: Decision) -> Bool {
+  claim @plan == old @plan
   claim if not result { identical(self, old self) }
   claim result
     == (old @phase == Phase.open(decision.round)

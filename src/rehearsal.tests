@@ -21,14 +21,18 @@ fn calculate() -> u8 {
 
 // Creates a run of `copies`, with the initial state 0, a 2 s deadline and a probation of 2 rounds.
 pub fn with_run(copies: Str, rounds: Int, scene: fn()) {
+  with_init("{copies} --rounds {rounds} --probation 2 --deadline 2s --start-within 3s", scene)
+}
+
+// Creates a run with the initial state 0, and these arguments to `init`.
+pub fn with_init(arguments: Str, scene: fn()) {
   scenarios.run(
     main.main,
     autostart: false,
     files: [("seed", "0")],
     other_programs: _ => calculate() catch _ { 1 },
     () => {
-      options = "--rounds {rounds} --state seed --probation 2 --deadline 2s --start-within 3s"
-      expect run_command("init run {copies} {options}") == CommandResult {}
+      expect run_command("init run {arguments} --state seed") == CommandResult {}
       scene()
     },
   )

@@ -30,6 +30,25 @@ fn RunFolder.seal_as(self, name: Name) {
   @seal(lock, decide(1, seats, @open_round(lock, 1), name))
 }
 
+test "a plan reads back as it was saved" (
+  rounds: plan.Positive,
+  probation: plan.Positive,
+  deadline_ms: plan.Positive,
+  start_within_ms: Size,
+) {
+  saved = Plan {
+    roster: ["c", "a", "b"],
+    initial_state: digest.of("0"),
+    rounds,
+    probation,
+    deadline: Duration.from_ms(deadline_ms),
+    start_within: Duration.from_ms(start_within_ms),
+  }
+
+  create("run", saved, "0")
+  expect open_to_edit("run").plan == saved and open_to_read("run").plan == saved
+}
+
 test "the first deadline, vote and seal stand" {
   run = two_votes_in()
   lock = run.join("a")

@@ -1,5 +1,5 @@
 import server/scenarios { CommandResult, main_host, read_file, run_command, start_command, wait }
-import ./rehearsal { agreed_state, all_exit_with, start_copy, with_run }
+import ./rehearsal { agreed_state, all_exit_with, start_copy, with_init, with_run }
 
 with scenarios
 
@@ -17,6 +17,18 @@ test "an outvoted copy's next step starts from the agreed state" {
     faulty = start_copy("c", each("wrong", "crash", "hang"))
     expect all_exit_with(0, [start_copy("a"), start_copy("b"), faulty])
     expect read_file("run/round-000002/c.output") == "012"
+  })
+}
+
+test "the whole of a probation is served, which is 3 rounds unless init says otherwise" {
+  (option, length) = each(("", 3), ("--probation 1", 1), ("--probation 5", 5))
+
+  // c lapses in round 1, and is sound from then on. When b dissents, a majority needs c.
+  sound_rounds = each(length - 1, length)
+  with_init("a b c --rounds {sound_rounds + 2} {option}", () => {
+    b = start_copy("b", "{"ok ".repeat(sound_rounds + 1)} wrong")
+    copies = [start_copy("a"), b, start_copy("c", "wrong")]
+    expect all_exit_with(if sound_rounds == length { 0 } else { 1 }, copies)
   })
 }
 
