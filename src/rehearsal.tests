@@ -1,17 +1,26 @@
 // Helpers for tests that run real wrappers on a simulated machine.
 import io
+import json
 import system
 import tasks
-import server/scenarios { CommandResult, HostProcess, run_command, start_command }
+import server/scenarios { CommandResult, HostProcess, read_file, run_command, start_command, wait }
 import ./digest
 import ./main
 
-// The step adds the round's number to the state. Its nth argument is how it behaves in round n.
+// The step adds the round's number to the state. Its nth argument is how it behaves in round n,
+// or else how many milliseconds it takes to give the right answer.
 pub type Behavior = ok | slow | wrong | crash | hang
 
 fn calculate() -> u8 {
   round = Env.get("VOTE_ROUND")?.to_int() else panic("the wrapper sets the round")
-  behavior = Behavior.from_name(Env.args().get(round - 1) else "ok") else panic("it's a behavior")
+  word = "{Env.args().get(round - 1) else "ok"}"
+  behavior = if word.to_int() is some(ms) {
+    _ = tasks.sleep(Duration.from_ms(ms))
+    Behavior.ok
+  } else {
+    Behavior.from_name(word) else panic("it's a behavior")
+  }
+
   state = io.read_stdin()
   if behavior is :slow { _ = tasks.sleep(1s) }
   if behavior is :hang { _ = tasks.sleep(1h) }
@@ -45,6 +54,13 @@ pub fn start_copy(name: Str, behaviors: Str = "") -> HostProcess {
 pub fn all_exit_with(code: Int, copies: [HostProcess]) -> Bool {
   copies.all(process => process.wait_for_exit(1m) == code)
 }
+
+pub fn deadline_of(round: Int) -> Moment {
+  saved = read_file("run/round-{round.zero_pad(6)}/deadline.json") else panic("the round is open")
+  json.try_decode<Moment>(saved) else panic("it's a deadline")
+}
+
+pub fn wait_until(moment: Moment) { wait(moment - Clock.now()) }
 
 pub fn agreed_state() -> Text { run_command("state run").stdout }
 

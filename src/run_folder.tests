@@ -64,6 +64,16 @@ test "the first deadline, vote and seal stand" {
   expect run.read_decision(1)?.sealed_by == "b"
 }
 
+test "a round stays open for the plan's deadline, and round 1 for the time to start as well" {
+  create("patient", Plan { ..two_votes_in().plan, deadline: 7s, start_within: 1m }, "")
+  run = open_to_edit("patient")
+  (round, allowed) = each((1, 67s), (2, 7s), (1000, 7s))
+  lock = run.join("a")
+  before = Clock.now()
+  deadline = run.open_round(lock, round)
+  expect before + allowed <= deadline <= Clock.now() + allowed
+}
+
 test "a failure is a vote, and a folder or a link isn't" {
   run = two_votes_in()
   if each(true, false) {

@@ -38,6 +38,17 @@ fn Wrapper.play(self, round: Positive, latest: Progress) {
   proved require latest.phase == Phase.open(round)
   claim before Step.run(_, _, _, state, _) { digest.of(state) == latest.agreed.state }
 
+  // The deadline that all the wrappers share is the one that closes the round and judges its votes.
+  claim before is_due(_, closes, _) { RunFolder.open_round(round: round) returned closes }
+  claim before decide(_, _, closes, _) { RunFolder.open_round(round: round) returned closes }
+
+  // The step gets all the time that's left.
+  claim before Step.run(_, _, _, _, time_left) {
+    last RunFolder.open_round(round: round) returned closes
+      and last Clock.now returned now
+      and time_left == closes - now
+  }
+
   deadline = @run.open_round(@lock, round)
 
   // A wrapper that was restarted may have voted already.

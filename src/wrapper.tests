@@ -1,5 +1,9 @@
-import server/scenarios { CommandResult, main_host, read_file, run_command, start_command, wait }
-import ./rehearsal { agreed_state, all_exit_with, start_copy, with_init, with_run }
+import server/scenarios {
+  CommandResult, main_host, read_file, run_command, start_command, wait, write_file,
+}
+import ./rehearsal {
+  agreed_state, all_exit_with, deadline_of, start_copy, wait_until, with_init, with_run,
+}
 
 with scenarios
 
@@ -86,6 +90,37 @@ test "without watches, a short deadline doesn't make a sound copy late" {
       start_command("run brisk c calc"),
     ])
     expect a.stdout().count("3 of 3 agreed") == 5
+  })
+}
+
+test "a copy that finishes just before the deadline isn't excluded" {
+  (options, first, later) = each(("", 65s, 5s), ("--deadline 2s --start-within 3s", 5s, 2s))
+  with_init("a b c --rounds 2 {options}", () => {
+    copies = [
+      start_copy("a"),
+      start_copy("b"),
+      start_copy("c", "{(first - 80ms).ms()} {(later - 80ms).ms()}"),
+    ]
+    wait(first)
+    expect all_exit_with(0, copies)
+    expect copies[0].stdout().count("3 of 3 agreed") == 2
+  })
+}
+
+test "a vote counts if it comes just before the deadline, and not if it comes just after" {
+  with_run("a b c", 1, () => {
+    a = start_copy("a")
+    wait(1s)
+
+    // A frozen wrapper doesn't seal at the deadline, so it finds even a late vote.
+    if each(true, false) { a.signal(:stop) }
+
+    // As on a real disk, a file's time can be a few milliseconds behind the clock.
+    is_in_time = each(true, false)
+    wait_until(deadline_of(1) + if is_in_time { -2ms } else { 10ms })
+    write_file("run/round-000001/b.output", "01")
+    a.signal(:cont)
+    expect all_exit_with(if is_in_time { 0 } else { 1 }, [a])
   })
 }
 
