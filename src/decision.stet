@@ -20,6 +20,11 @@ pub fn is_due(seats: [Seat], deadline: Moment, now: Moment) -> Bool {
     every seat in seats { seat.member.probation_left > 0 or seat.posting is not none }
   }
 
+  // A copy on probation that's still running gets its chance to match.
+  claim if result and now < deadline {
+    every seat in seats { not seat.is_running or seat.posting is not none }
+  }
+
   now >= deadline or not seats.any(seat => seat.is_awaited())
 }
 

@@ -66,6 +66,19 @@ fn Wrapper.vote(self, round: Positive, agreed: Agreed, deadline: Moment) {
   }
 }
 
+spec fn is_as_found(round: Positive, seat: Seat) -> Bool {
+  seat.posting is none or RunFolder.posting(_, round, seat.member.name) returned seat.posting
+}
+
+// A seat with no vote has been looked at since the clock was last read.
+spec fn is_fresh(round: Positive, seat: Seat) -> Bool {
+  seat.posting is not none
+    or after Clock.now returned _ {
+      RunFolder.posting(_, round, seat.member.name) returned none
+        and RunFolder.is_running(_, seat.member.name) returned seat.is_running
+    }
+}
+
 // Waits until the round is due and seals it, unless another wrapper does so first.
 fn Wrapper.see_sealed(self, round: Positive, members: [Member], deadline: Moment) {
   claim before RunFolder.seal(_, _, proposal) {
@@ -75,11 +88,31 @@ fn Wrapper.see_sealed(self, round: Positive, members: [Member], deadline: Moment
       and proposal.ballots.map(ballot => ballot.member) == members
   }
 
+  // A round is decided on what was found in its folder. It only goes without a copy's vote if that
+  // was still missing after the deadline, or the copy is on probation and dead.
+  claim before decide(_, seen, _, _) {
+    last Clock.now returned time and every seat in seen {
+      is_as_found(round, seat)
+        and is_fresh(round, seat)
+        and if seat.posting is none and time < deadline {
+          seat.member.probation_left > 0 and not seat.is_running
+        }
+    }
+  }
+
   var watch = @run.watch(round), seats = members.map(member => Seat { member })
   while not @run.is_sealed(round) {
+    invariant every seat in seats { is_as_found(round, seat) }
+
     // The time is read first. If it's past the deadline, the look then finds every timely vote.
     now = Clock.now()
-    for edit seat in seats { @look_at(round, edit seat) }
+    for at, edit seat in seats {
+      invariant every other in seats { is_as_found(round, other) }
+      invariant every i in 0..at { is_fresh(round, seats[i]) }
+
+      @look_at(round, edit seat)
+    }
+
     if is_due(seats, deadline, now) {
       return @run.seal(@lock, decide(round, seats, deadline, @lock.name))
     }
@@ -89,6 +122,13 @@ fn Wrapper.see_sealed(self, round: Positive, members: [Member], deadline: Moment
 }
 
 fn Wrapper.look_at(self, round: Positive, edit seat: Seat) {
+  // In the other order, a copy that voted and died in between would seem never to have voted.
+  claim if succeeds {
+    after RunFolder.is_running(_, name) returned _ {
+      RunFolder.posting(_, round, name) returned seat.posting
+    }
+  }
+
   if seat.posting is not none { return }
   seat.is_running = @run.is_running(seat.member.name)
   seat.posting = @run.posting(round, seat.member.name)

@@ -1,0 +1,63 @@
+// A wrapper is held up before each of its file operations in turn, while the round's folder
+// changes.
+import sim
+import server/scenarios { wait, write_file }
+import ./rehearsal { deadline_of, record_text, shown, start_copy, wait_until, with_run }
+
+with scenarios
+
+// Runs a's wrapper to its end, and calls `change` while it's held up. Returns its exit code.
+fn run_a_around(change: concurrent fn()) -> Int? {
+  operation = each(1..=100)
+  started = Clock.now()
+  (exit_code, changed) = sim.pause_at_file_operation(
+    operation,
+    1m,
+    () => start_copy("a").wait_for_exit(2m),
+    _ => {
+      // By now it has waited for a change, so one whole look at the votes has been covered.
+      if operation == 100 { expect Clock.now() - started > 250ms }
+      change()
+    },
+  )
+
+  expect changed is not none
+  exit_code
+}
+
+// Leaves round 1 open with a's vote in it, and no wrapper running.
+fn post_first_vote() {
+  a = start_copy("a")
+  wait(1s)
+  a.signal(:kill)
+}
+
+test "a vote that comes in time counts, even if the sealer is held up past the deadline" {
+  with_run("a b c", 1, () => {
+    post_first_vote()
+    exit_code = run_a_around(() => {
+      write_file("run/round-000001/b.output", "01")
+      wait_until(deadline_of(1) + 1s)
+    })
+
+    expect exit_code == 0
+  })
+}
+
+test "a copy on probation that votes and then dies is credited with its vote" {
+  with_run("a b c", 2, () => {
+    others = [start_copy("a"), start_copy("b")]
+    c = start_copy("c", "wrong hang")
+    wait(500ms)
+    c.signal(:stop)
+    for other in others { other.signal(:kill) }
+    exit_code = run_a_around(() => {
+      write_file("run/round-000002/c.output", "012")
+      c.signal(:kill)
+      expect c.wait_for_exit(100ms) is not none
+    })
+
+    expect exit_code == 0
+    expect record_text().ends_with("voted {shown("012")}: 1 round to serve")
+  })
+}
