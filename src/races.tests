@@ -1,7 +1,8 @@
 // A wrapper is held up before each of its file operations in turn, while the round's folder
 // changes.
+import io
 import sim
-import server/scenarios { wait, write_file }
+import server/scenarios { main_host, wait, write_file }
 import ./rehearsal { deadline_of, record_text, shown, start_copy, wait_until, with_run }
 
 with scenarios
@@ -59,5 +60,23 @@ test "a copy on probation that votes and then dies is credited with its vote" {
 
     expect exit_code == 0
     expect record_text().ends_with("voted {shown("012")}: 1 round to serve")
+  })
+}
+
+test "what's written over a vote after the deadline doesn't count" {
+  with_run("a b c", 1, () => {
+    post_first_vote()
+    write_file("run/round-000001/b.output", "0X")
+    exit_code = run_a_around(() => {
+      wait_until(deadline_of(1) + 1s)
+      main_host()
+        .run_function(
+          () => io.open_to_write("run/round-000001/b.output").write_at(0, "01") catch _ {
+            panic("the disk works")
+          }
+        )
+    })
+
+    expect exit_code == 1
   })
 }

@@ -91,6 +91,33 @@ pub fn RunFolder.post_failure(self, lock: CopyLock, round: Int, why: Str) {
 }
 
 pub fn RunFolder.posting(self, round: Int, name: Name) -> Posting? {
+  // A vote's time is its file's ctime, and nothing is read once that has been taken.
+  claim if succeeds and result is some(found) {
+    last file_details.metadata_of returned details and found.arrived == details.changed.moment()
+  }
+
+  claim before digest.of_file(_) { file_details.metadata_of never called }
+  claim before io.File.read_all(_, _) { file_details.metadata_of never called }
+  claim never uses files except [
+    io.Folder.open,
+    digest.of_file,
+    io.File.read_all,
+    file_details.metadata_of,
+  ]
+
+  // It's this copy's vote, in this round.
+  claim before io.Folder.open(_, file) {
+    file == output_file(round, name) or file == failure_file(round, name)
+  }
+
+  // A disk that fails doesn't make a copy seem not to have voted.
+  claim if succeeds {
+    digest.of_file never failed
+      and io.File.read_all never failed
+      and file_details.metadata_of never failed
+      and every io.Folder.open failed e { e.reason is :missing | :is_folder | :link | :not_file }
+  }
+
   if @open_vote(output_file(round, name)) is some(output) {
     return dated(:output(digest.of_file(output)), output)
   }

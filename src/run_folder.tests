@@ -87,6 +87,12 @@ test "a failure is a vote, and a folder or a link isn't" {
   expect run.posting(1, "c")?.vote == Vote.failure("it exited with 1")
 }
 
+test "a vote that can't be read isn't taken for a missing one" {
+  run = two_votes_in()
+  Fs.denied = ["run/round-000001/a.output"]
+  expect run.posting(1, "a") fails io.Error { reason: :denied, .. }
+}
+
 test "the agreed state is loaded from any backer that still holds it" {
   run = two_votes_in()
   run.seal_as("c")

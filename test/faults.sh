@@ -67,6 +67,12 @@ for name in a b c; do start $name; done
 finish 1 1
 for file in a.log b.log c.log out; do expect_text $file 'round 2: HALTED'; done
 
+new_run "a pipe in the place of a vote holds nobody up" 1
+echo 'mkfifo run/round-000001/c.output; exit 1' > c.1
+for name in a b c; do start $name; done
+finish 0 1
+expect_text out 'c failed (it exited with 1): EXCLUDED'
+
 for signal in KILL STOP; do
   new_run "a wrapper that gets SIG$signal comes back" 4
   echo 'touch began; sleep 2' > c.2
