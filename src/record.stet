@@ -12,6 +12,13 @@ import ./run_folder { RunFolder }
 pub fn print(run: RunFolder) -> Phase {
   claim never uses files except [files.read, io.Folder.sync]
 
+  // No round is passed over.
+  claim if succeeds {
+    after RunFolder.follow returned some(found) { print_sealed(sealed: found) returned _ }
+  }
+
+  claim if succeeds and result is :open(round) { print_open(round: round) returned _ }
+
   Console.print(
     "roster: {run.plan.roster.join(" ")} (a majority is {quorum(run.plan.roster.size)})"
   )
@@ -22,6 +29,8 @@ pub fn print(run: RunFolder) -> Phase {
 }
 
 fn print_sealed(run: RunFolder, sealed: Decision) {
+  claim if succeeds { Console.print.calls.size == 1 + sealed.ballots.size }
+
   Console.print("{headline(sealed)}, sealed by {sealed.sealed_by}")
   for ballot in sealed.ballots {
     posted = run.posting(sealed.round, ballot.member.name)?.vote
@@ -31,13 +40,24 @@ fn print_sealed(run: RunFolder, sealed: Decision) {
 }
 
 fn print_open(run: RunFolder, round: Int) {
-  Console.print("round {round}: not decided yet")
-  for name in run.plan.roster {
-    if run.posting(round, name) is some(posted) {
-      Console.print("  {name} {describe_vote(posted.vote)}")
+  // Every copy's vote is looked for, and each one that's found is printed.
+  claim if succeeds {
+    every name in run.plan.roster { RunFolder.posting(_, round, name) returned _ }
+  }
+
+  claim if succeeds {
+    after RunFolder.posting(_, _, name) returned some(found) {
+      Console.print(open_line(name, found.vote)) called
     }
   }
+
+  Console.print("round {round}: not decided yet")
+  for name in run.plan.roster {
+    if run.posting(round, name) is some(posted) { Console.print(open_line(name, posted.vote)) }
+  }
 }
+
+fn open_line(name: Name, vote: Vote) -> Text { "  {name} {describe_vote(vote)}" }
 
 // What a wrapper prints about a round.
 pub fn own_line(sealed: Decision, name: Name, probation_rounds: Positive) -> Text {
@@ -87,6 +107,8 @@ fn consequence(ballot: Ballot, outcome: Outcome, probation_rounds: Positive) -> 
 
 // A decision has only the votes that came in time, so late ones are found by their files.
 fn since_the_seal(sealed: Vote?, posted: Vote?) -> Text {
+  claim result.is_empty() == (posted == sealed)
+
   if posted == sealed { return "" }
   if sealed is none and posted is some(late) { return " [late: {describe_vote(late)}]" }
   " [its file has changed since]"

@@ -1,4 +1,4 @@
-import server/scenarios { main_host, run_command, wait, write_file }
+import server/scenarios { main_host, remove_file, run_command, wait, write_file }
 import ./rehearsal { all_exit_with, record_text, shown, start_copy, with_run }
 
 with scenarios
@@ -58,10 +58,56 @@ test "a late vote is shown, and doesn't save a round that nobody had sealed" {
   })
 }
 
-test "a vote that's altered after the seal is shown as it was cast, and flagged" {
+test "an open round lists the outputs and failures so far, whichever round it is" {
+  round = each(1..=3)
+  with_run("a b c d", 3, () => {
+    earlier = "ok ".repeat(round - 1)
+    for (name, behavior) in [("a", "hang"), ("b", "ok"), ("c", "wrong"), ("d", "crash")] {
+      _ = start_copy(name, "{earlier}{behavior}")
+    }
+
+    wait(1s)
+    state = "012".first_bytes(round)
+    expect record_text().ends_with("""
+      round {round}: not decided yet
+        b voted {shown("{state}{round}")}
+        c voted {shown("{state}X")}
+        d failed (it exited with 7)
+      """)
+    expect run_command("record run").exit_code == 3
+  })
+}
+
+test "an output or a failure that comes after the seal is added to its line, and changes no other" {
+  with_run("a b c", 2, () => {
+    expect all_exit_with(0, [start_copy("a"), start_copy("b")])
+    var expected = record_text().lines().map(line => "{line}")
+
+    // c is on probation in round 2.
+    round = each(1, 2)
+    (file, contents, told) = each(
+      ("c.output", "01", "voted {shown("01")}"),
+      ("c.failure", "it exited with 7\n", "failed (it exited with 7)"),
+    )
+
+    write_file("run/round-00000{round}/{file}", contents)
+    expected[4 * round] += " [late: {told}]"
+    expect record_text() == expected.join("\n")
+  })
+}
+
+test "the record names the wrapper that sealed a round" {
+  with_run("a b c", 1, () => {
+    expect all_exit_with(1, [start_copy("b")])
+    expect run_command("record run").stdout.contains("HALTED without a majority, sealed by b\n")
+  })
+}
+
+test "a vote that's altered or removed after the seal is shown as it was cast, and flagged" {
   with_run("a", 1, () => {
     expect all_exit_with(0, [start_copy("a")])
-    write_file("run/round-000001/a.output", "02")
+    file = "run/round-000001/a.output"
+    if each(true, false) { write_file(file, "02") } else { remove_file(file) }
     expect record_text().ends_with("a voted {shown("01")} [its file has changed since]")
   })
 }
