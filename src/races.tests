@@ -2,7 +2,7 @@
 // changes.
 import io
 import sim
-import server/scenarios { main_host, wait, write_file }
+import server/scenarios { main_host, run_command, wait, write_file }
 import ./rehearsal { deadline_of, record_text, shown, start_copy, wait_until, with_run }
 
 with scenarios
@@ -78,5 +78,21 @@ test "what's written over a vote after the deadline doesn't count" {
     })
 
     expect exit_code == 1
+  })
+}
+
+test "a run that moves on while it's being read isn't taken to be damaged" {
+  with_run("a", 2, () => {
+    operation = each(1..=40)
+    (reader, wrapper) = sim.pause_at_file_operation(
+      operation,
+      1m,
+      () => run_command("state run"),
+      _ => run_command("run run a calc"),
+    )
+
+    if operation == 40 { expect wrapper is none }  // So no operation was left out.
+    expect wrapper is none or wrapper?.exit_code == 0
+    expect (reader.exit_code, reader.stdout[..]) is (3, "0") | (0, "012")
   })
 }

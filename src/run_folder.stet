@@ -164,6 +164,19 @@ pub fn RunFolder.seal(self, lock: CopyLock, proposal: Decision) {
 
 // If the open round has been sealed, moves `run` past it and returns its decision.
 pub fn RunFolder.follow(self, edit run: Progress) -> Decision? {
+  // A round is only taken to be undecided if its decision's file is missing.
+  claim if succeeds and result is none and old run.phase is :open(round) {
+    any io.Folder.read(_, file, _) failed e {
+      file == decision_file(round) and e.reason is :missing
+    }
+  }
+
+  // Nobody is told of a decision until its folder has been synced, or the next round has begun.
+  claim if succeeds and result is some(told) {
+    io.Folder.sync(path: round_folder(told.round)) returned _
+      or RunFolder.has_round_after(_, told.round) returned true
+  }
+
   :open(round) = run.phase else return none
   found = try @read_decision(round)
   if not run.advance(found) {
@@ -175,7 +188,9 @@ pub fn RunFolder.follow(self, edit run: Progress) -> Decision? {
 
 fn RunFolder.read_decision(self, round: Int) -> Decision? {
   file = decision_file(round)
-  has_next_round = @folder.exists(round_folder(round + 1))
+
+  // This is asked first, since the others may seal the round and open the next one at any moment.
+  has_next_round = @has_round_after(round)
   saved = @folder.read(file) catch io.Error { reason: :missing, .. } {
     if has_next_round {
       fail damaged(@folder, file, "it's gone, though a later round has begun")
@@ -188,6 +203,8 @@ fn RunFolder.read_decision(self, round: Int) -> Decision? {
   if not has_next_round { @folder.sync(round_folder(round)) }
   json.decode_saved<Decision>(saved) catch e { fail damaged(@folder, file, "{e}") }
 }
+
+fn RunFolder.has_round_after(self, round: Int) -> Bool { @folder.exists(round_folder(round + 1)) }
 
 // Every backer posted the same bytes, so a file that has since been damaged is passed over.
 pub fn RunFolder.load(self, agreed: Agreed) -> List<u8> {

@@ -112,3 +112,14 @@ test "a round whose decision was removed isn't decided again" {
   io.remove("run/round-000001/decision.json")
   expect run.read_decision(1) fails e and "{e}".contains("it's gone")
 }
+
+test "a decision that has been read outlasts a power cut, though its sealer never synced it" {
+  run = two_votes_in()
+  run.seal_as("a")
+  io.rename("run/round-000001/decision.json", "run/draft")
+  io.rename("run/draft", "run/round-000001/decision.json", durable: false)
+  told = run.read_decision(1) else panic("it was sealed")
+
+  Disk.restart(each(0..10))
+  expect open_to_read("run").read_decision(1) == told
+}

@@ -48,6 +48,20 @@ test "without a majority everyone halts, and a restart doesn't go on" {
   })
 }
 
+test "a damaged decision is an error, and its round isn't decided again" {
+  with_run("a b c", 2, () => {
+    expect all_exit_with(0, [start_copy("a"), start_copy("b"), start_copy("c")])
+    file = "run/round-000002/decision.json"
+    of_another_round = read_file("run/round-000001/decision.json") else panic("it was sealed")
+    damage = each("", of_another_round[..100], of_another_round[..])
+    write_file(file, damage)
+
+    ended = run_command(each("run run a calc", "record run", "state run"))
+    expect ended.exit_code == 2 and ended.stderr.contains("is damaged")
+    expect not ended.stdout.contains("round 2") and read_file(file) == damage
+  })
+}
+
 test "a restarted copy doesn't vote twice" {
   with_run("a b c", 1, () => {
     first = start_copy("a", "wrong")
