@@ -24,6 +24,10 @@ claim never uses files except [
   RunFolder.publish,
 ]
 
+// So the claims on `Wrapper.play` cover every step, vote and seal.
+claim never uses programs except [wrapper.Wrapper.play]
+claim never uses RunFolder.publish except [wrapper.Wrapper.play]
+
 // Lets redundant copies of a calculation vote on each round through shared files.
 type Action =
   | init(folder: cli.File, copies: Roster, InitOptions)  // create a run's folder

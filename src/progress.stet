@@ -42,7 +42,14 @@ pub fn Progress.advance(edit self, decision: Decision) -> Bool {
   claim result
     == (old @phase == Phase.open(decision.round)
       and decision.ballots.map(ballot => ballot.member) == old @members)
-  claim if result and decision.outcome is :halted { @phase is :halted(_) }
+  claim if result and decision.outcome is :halted {
+    @phase == Phase.halted(decision.round) and @members == old @members and @agreed == old @agreed
+  }
+
+  claim if result and decision.outcome is :agreed(_) {
+    if decision.round < @plan.rounds { @phase is :open(_) } else { @phase is :complete }
+  }
+
   claim if result and @phase is :open(next) { next == decision.round + 1 }
   claim if result and @phase is :complete { decision.round >= @plan.rounds }
   claim @agreed == old @agreed

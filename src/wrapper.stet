@@ -21,9 +21,17 @@ type Wrapper { run: read RunFolder, step: read Step, lock: CopyLock }
 
 // Plays until the run is complete or has halted.
 pub fn take_part(run: RunFolder, name: Name, calculation: Step) -> Phase {
+  // No round is played once a halt has been read.
+  claim before Wrapper.play(_, _, _) {
+    every RunFolder.follow returned found { found?.outcome is not some(:halted) }
+  }
+
   wrapper = Wrapper { run, step: calculation, lock: run.join(name) }
   var latest = Progress(run.plan)
   while latest.phase is :open(round) {
+    invariant latest.phase is :halted(_)
+      or every RunFolder.follow returned found { found?.outcome is not some(:halted) }
+
     if run.follow(edit latest) is some(sealed) {
       Console.print(record.own_line(sealed, name, run.plan.probation))
     } else {
@@ -47,6 +55,30 @@ fn Wrapper.play(self, round: Positive, latest: Progress) {
     last RunFolder.open_round(round: round) returned closes
       and last Clock.now returned now
       and time_left == closes - now
+  }
+
+  // A copy that has voted gets no second try, and what's posted is exactly what its step printed.
+  claim before Step.run(_, _, _, _, _) { RunFolder.posting(_, round, @lock.name) returned none }
+  claim before RunFolder.post_output(_, _, posted_in, posted) {
+    posted_in == round
+      and last Step.run(round: round) returned :output(printed)
+      and posted == printed
+  }
+
+  // Whatever a step comes to in time is posted.
+  claim if succeeds {
+    after Step.run returned attempt {
+      match attempt {
+        :output(_) => RunFolder.post_output returned _
+        :failure(_) => RunFolder.post_failure(round: round) returned _
+        :out_of_time => true
+      }
+    }
+  }
+
+  // The round is decided for the full roster, with each copy's true standing.
+  claim before RunFolder.seal(_, _, proposal) {
+    proposal.round == round and proposal.ballots.map(ballot => ballot.member) == latest.members
   }
 
   deadline = @run.open_round(@lock, round)

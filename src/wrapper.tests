@@ -64,7 +64,7 @@ test "a damaged decision is an error, and its round isn't decided again" {
 
 test "a restarted copy doesn't vote twice" {
   with_run("a b c", 1, () => {
-    first = start_copy("a", "wrong")
+    first = start_copy("a", each("wrong", "crash"))
     wait(1s)
     first.signal(:kill)
     wait(100ms)
