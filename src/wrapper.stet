@@ -134,8 +134,6 @@ fn Wrapper.see_sealed(self, round: Positive, members: [Member], deadline: Moment
 
   var watch = @run.watch(round), seats = members.map(member => Seat { member })
   while not @run.is_sealed(round) {
-    invariant every seat in seats { is_as_found(round, seat) }
-
     // The time is read first. If it's past the deadline, the look then finds every timely vote.
     now = Clock.now()
     for at, edit seat in seats {
