@@ -58,6 +58,15 @@ pub fn decide(round: Positive, seats: [Seat], deadline: Moment, sealed_by: Name)
   claim result.round == round
   claim result.ballots.map(ballot => ballot.member) == seats.map(seat => seat.member)
 
+  // Exclusions go by the ballots, so even a vote that the majority doesn't need is kept.
+  claim every i, seat in seats {
+    if seat.posting is some(found) and found.arrived < deadline {
+      result.ballots[i].vote == found.vote
+    } else {
+      result.ballots[i].vote is none
+    }
+  }
+
   cast = seats.map(seat => ballot_of(seat.member, seat.posting, deadline))
   Decision { round, outcome: tally(cast), sealed_by, ballots: cast }
 }

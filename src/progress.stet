@@ -61,6 +61,17 @@ pub fn Progress.advance(edit self, decision: Decision) -> Bool {
     }
   }
 
+  // A copy that agrees in time is never excluded, and any other has a whole probation to serve.
+  claim if result and decision.outcome is :agreed(state) {
+    every i, ballot in decision.ballots {
+      if ballot.vote is some(:output(own)) and own == state {
+        @members[i].probation_left <= ballot.member.probation_left
+      } else {
+        @members[i].probation_left == @plan.probation
+      }
+    }
+  }
+
   round = decision.round
   if @phase != Phase.open(round) { return false }
   if decision.ballots.map(ballot => ballot.member) != @members { return false }

@@ -9,6 +9,10 @@ pub type Attempt = output(List<u8>) | failure(why: Text) | out_of_time
 // Fails if the step can't be started. That's no fault of the calculation, so it isn't a vote.
 pub fn Step.run(self, name: Name, round: Int, state: [u8], time_left: Duration) -> Attempt {
   claim before exec.run(timeout: limit, input: given) { limit == time_left and given == state }
+  claim if succeeds and result is :output(printed) {
+    last exec.run returned finished and finished.output_if_ok() is some(whole) and printed == whole
+  }
+
   claim if succeeds and result is :out_of_time {
     time_left <= 0s or any exec.run failed problem { problem.result.status is :timed_out }
   }
