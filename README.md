@@ -48,15 +48,26 @@ Steps may misbehave, and wrappers may die or freeze. But all run as one user on 
 Proved, given the votes and times that a wrapper has read:
 - A state is agreed exactly when more than half of the full roster posted it before the deadline and not on probation. Otherwise the round halts. So late votes and votes on probation can't change the outcome. Outputs count as identical if their SHA-256 is.
 - Two different outputs can't both have a majority.
-- No decision is accepted after a halt, out of order, or for a different roster or standing.
-- By the probation rule, a copy counts exactly when it hasn't lapsed in the last `--probation` rounds. Each agreed round applies that rule to every copy.
+- A decision holds every vote that came in time, and no other.
+- No decision is accepted after a halt, out of order, or for a different roster or standing. A wrapper that has read a halt plays no more rounds.
+- By the probation rule, a copy counts exactly when it hasn't lapsed in the last `--probation` rounds. Each agreed round applies that rule to every copy, and a halted round changes nobody's standing.
+
+Proved of the calls that the program makes, whatever the disk and the clock answer:
+- The plan that `init` saves has the roster, rounds, probation and times that it was given. That they read back the same is only tested.
+- A wrapper closes a round and judges its votes by the deadline that it read, and gives its step all the time until then. Setting, saving and reading that deadline are only tested.
+- A round is only sealed without a copy's vote if a look that began after the deadline didn't find it, or if the copy is on probation and was found dead before the look. Telling whether it's dead is only tested.
+- A vote's time is a ctime that's taken after its bytes have been read. A read error is never taken for a missing vote. That the time and the hash are those of the vote's own file is only tested.
+- A wrapper only runs its step if it found no vote of its own in the round, and it posts exactly what the step printed.
+- A decision is only reported or built on once its folder has been synced or the next round has begun. One that's damaged or can't be read is never taken for a missing one.
+- `record` passes over no decision that it reads, prints as many ballots as each has, and lists every vote that it finds in the open round. What the lines say is only tested.
 
 Checked on every call:
 - A step is given only bytes whose SHA-256 is the agreed one.
 - A decision that's read from a file has to follow from its own ballots.
 
-Only tested:
+Only tested, besides what's named above:
 - A round has one decision, and one that was announced outlasts kills, freezes, disk errors and power cuts. This rests on the kernel's exclusive rename.
-- Finding and dating the votes in the folder, stopping steps, and all that's printed, including the record.
+- A run gets anywhere at all: steps are started and stopped, and rounds are sealed.
+- Reading the command line, with its defaults, and the wording of all that's printed, including a halt and the record's votes, exclusions and returns.
 
-The tests run real wrappers on a simulated machine with injected faults, compare generated runs with a model, and send real signals to the built program.
+The tests run real wrappers on a simulated machine with injected faults, hold one up at each file operation while votes arrive or change, compare generated runs with a model, and send real signals to the built program.
