@@ -55,10 +55,11 @@ Proved, given the votes and times that a wrapper has read:
 Proved of the calls that the program makes, whatever the disk and the clock answer:
 - The plan that `init` saves has the roster, rounds, probation and times that it was given. That they read back the same is only tested.
 - A wrapper closes a round and judges its votes by the deadline that it read, and gives its step all the time until then. Setting, saving and reading that deadline are only tested.
-- A round is only sealed without a copy's vote if a look that began after the deadline didn't find it, or if the copy is on probation and was found dead before the look. Telling whether it's dead is only tested.
-- A vote's time is a ctime that's taken after its bytes have been read. A read error is never taken for a missing vote. That the time and the hash are those of the vote's own file is only tested.
+- A round is only sealed with a copy's vote still missing if a look that began after the deadline didn't find it, or if the copy is on probation and was found dead before the look. Telling whether it's dead is only tested.
+- A vote's time is a ctime that's taken after its bytes have been read. A sealer never takes a read error for a missing vote. That the time and the hash are those of the vote's own file is only tested.
 - A wrapper only runs its step if it found no vote of its own in the round, and it posts exactly what the step printed.
-- A decision is only reported or built on once its folder has been synced or the next round has begun. One that's damaged or can't be read is never taken for a missing one.
+- A wrapper only announces a decision that it has read back, and it first syncs that round's folder unless the next round has begun. Telling whether it has is only tested.
+- A round isn't played again because its decision is damaged or can't be read.
 - `record` passes over no decision that it reads, prints as many ballots as each has, and lists every vote that it finds in the open round. What the lines say is only tested.
 
 Checked on every call:

@@ -21,6 +21,15 @@ type Wrapper { run: read RunFolder, step: read Step, lock: CopyLock }
 
 // Plays until the run is complete or has halted.
 pub fn take_part(run: RunFolder, name: Name, calculation: Step) -> Phase {
+  claim before Wrapper.play(_, _, _) { last RunFolder.follow returned none }
+
+  // It announces the decision that it has read back, and never one that it only proposed.
+  claim before Console.print(line) {
+    last RunFolder.follow returned some(told)
+      and last record.own_line(sealed: told) returned words
+      and line == words
+  }
+
   // No round is played once a halt has been read.
   claim before Wrapper.play(_, _, _) {
     every RunFolder.follow returned found { found?.outcome is not some(:halted) }
