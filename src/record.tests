@@ -1,5 +1,5 @@
 import server/scenarios { main_host, remove_file, run_command, wait, write_file }
-import ./rehearsal { all_exit_with, record_text, shown, start_copy, with_run }
+import ./rehearsal { all_exit_with, make_unreadable, record_text, shown, start_copy, with_run }
 
 with scenarios
 
@@ -109,6 +109,16 @@ test "a vote that's altered or removed after the seal is shown as it was cast, a
     file = "run/round-000001/a.output"
     if each(true, false) { write_file(file, "02") } else { remove_file(file) }
     expect record_text().ends_with("a voted {shown("01")} [its file has changed since]")
+  })
+}
+
+test "a vote that can no longer be read is flagged, and hides no later line" {
+  with_run("a", 2, () => {
+    expect all_exit_with(0, [start_copy("a")])
+    var expected = record_text().lines().map(line => "{line}")
+    make_unreadable("run/round-000001/a.output")
+    expected[2] += " [its file can't be read now]"
+    expect record_text() == expected.join("\n")
   })
 }
 

@@ -1,9 +1,12 @@
 // Helpers for tests that run real wrappers on a simulated machine.
+import file_details
 import io
 import json
 import system
 import tasks
-import server/scenarios { CommandResult, HostProcess, read_file, run_command, start_command, wait }
+import server/scenarios {
+  CommandResult, HostProcess, main_host, read_file, run_command, start_command, wait,
+}
 import ./digest
 import ./main
 
@@ -61,6 +64,13 @@ pub fn deadline_of(round: Int) -> Moment {
 }
 
 pub fn wait_until(moment: Moment) { wait(moment - Clock.now()) }
+
+// Changes the simulated machine's files, as an operator or a stray step might.
+pub fn tamper(change: fn() fails io.Error) {
+  main_host().run_function(() => change() catch _ { panic("the disk works") })
+}
+
+pub fn make_unreadable(file: Path) { tamper(() => file_details.chmod(file, 0)) }
 
 pub fn agreed_state() -> Text { run_command("state run").stdout }
 
