@@ -4,13 +4,14 @@
 - **When is a vote late?** If a round were sealed as soon as two of three copies agreed, the slowest healthy copy would be late every time. So each round has a deadline, and a majority is sealed once everyone has voted or the deadline has passed.
 - **How long is a probation?** A number of rounds in a row, 3 unless `init` says otherwise, in which the copy posts the agreed output in time. A lapse starts the count again. No copy is excluded for good.
 - **Can a halted run go on?** No. The halt takes the place of the round's decision. To carry on, start a new run from the last agreed state.
+- **Is a copy faulty if its vote can't be read?** Yes, if that's still so at the deadline and the others have a majority without it. This may exclude a copy whose output was right. The alternative is to stop every wrapper, so that one bad file ends the run.
 
 ## Rules that must always hold
 1. A round has at most one decision, and once anyone has been told of it, it never changes.
 2. A state is agreed only if more than half of the full roster posted that same output. Dead and excluded copies still count in the roster's size.
 3. Without that majority the run halts, everyone says so, and no later round is played.
 4. A late vote, or one from a copy on probation, never changes what is decided.
-5. A copy that dissents, fails or is late is excluded, and counts again only after a whole probation. A copy that agrees in time is never excluded.
+5. A copy that dissents, fails or is late is excluded, and counts again only after a whole probation. A copy that agrees in time, in a vote that can be read, is never excluded.
 6. Every step starts from the agreed state, so a faulty output is never carried into the next round.
 7. The record shows every vote, exclusion and return.
 
@@ -23,6 +24,7 @@
 - If a step can't be started at all, its wrapper exits with 2 without voting, so a mistyped command can be tried again.
 - Deadlines are on the wall clock, and keep running while every wrapper is down. A run that's resumed after its open round's deadline halts, unless a majority had already voted. Setting the clock shortens or lengthens the open round.
 - A vote's time is as exact as the file system's, usually to a few milliseconds. Copying, touching or changing the mode of a vote before the seal dates it anew.
-- A folder, link or pipe in a vote's place isn't a vote. A vote that's there but can't be read is an error, and the wrapper that meets it exits with 2.
+- A folder, link or pipe in a vote's place isn't a vote.
+- A vote that's there but can't be read is waited for as a missing one is. If it would count, and there's no majority without it, the wrapper exits with 2 and leaves the round undecided. So does one that can't tell whether a vote is there.
 - A damaged decision, or one that's missing before a later round, is an error, and is never decided again. A damaged output is passed over while another backer's is intact, and the record flags it.
 - `init` needs a new or empty folder, in one that exists. Nothing is ever cleared out of a run's folder, so it grows by every copy's output in each round.

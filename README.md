@@ -49,13 +49,14 @@ Proved, given the votes and times that a wrapper has read:
 - A state is agreed exactly when more than half of the full roster posted it before the deadline and not on probation. Otherwise the round halts. So late votes and votes on probation can't change the outcome. Outputs count as identical if their SHA-256 is.
 - Two different outputs can't both have a majority.
 - A decision holds every vote that came in time, and no other.
+- A round is only sealed with an unreadable vote if nothing that the vote might hold could change the outcome.
 - No decision is accepted after a halt, out of order, or for a different roster or standing. A wrapper that has read a halt plays no more rounds.
 - By the probation rule, a copy counts exactly when it hasn't lapsed in the last `--probation` rounds. Each agreed round applies that rule to every copy, and a halted round changes nobody's standing.
 
 Proved of the calls that the program makes, whatever the disk and the clock answer:
 - The plan that `init` saves has the roster, rounds, probation and times that it was given. That they read back the same is only tested.
 - A wrapper closes a round and judges its votes by the deadline that it read, and gives its step all the time until then. Setting, saving and reading that deadline are only tested.
-- A round is only sealed with a copy's vote still missing if a look that began after the deadline didn't find it, or if the copy is on probation and was found dead before the look. Telling whether it's dead is only tested.
+- A round is only sealed with a copy's vote still missing or unreadable if a look that began after the deadline found it so, or if the copy is on probation and was found dead before the look. Telling whether it's dead is only tested.
 - A vote's time is a ctime that's taken after its bytes have been read. A sealer never takes a read error for a missing vote. That the time and the hash are those of the vote's own file is only tested.
 - A wrapper only runs its step if it found no vote of its own in the round, and it posts exactly what the step printed.
 - A wrapper only announces a decision that it has read back, and it first syncs that round's folder unless the next round has begun. Telling whether it has is only tested.
@@ -68,6 +69,7 @@ Checked on every call:
 
 Only tested, besides what's named above:
 - A round has one decision, and one that was announced outlasts kills, freezes, disk errors and power cuts. This rests on the kernel's exclusive rename.
+- Unreadable files and junk in the place of one copy's vote or lock don't stop a majority of the others.
 - A run gets anywhere at all: steps are started and stopped, and rounds are sealed.
 - Reading the command line, with its defaults, and the wording of all that's printed, including a halt and the record's votes, exclusions and returns.
 

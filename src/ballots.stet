@@ -9,8 +9,11 @@ pub data Member { name: Name, probation_left: RoundsLeft = 0 }
 
 pub fn Member.is_on_probation(self) -> Bool { @probation_left > 0 }
 
-// What a copy's step came to. A failure says why there's no output.
-pub type Vote = output(Digest) | failure(Text)
+// What a copy's step came to.
+pub type Vote =
+  | output(Digest)
+  | failure(Text)     // why there's no output
+  | unreadable(Text)  // why its file couldn't be read
 
 // A vote as it was found in the round's folder.
 pub data Posting { vote: Vote, arrived: Moment }

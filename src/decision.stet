@@ -7,22 +7,29 @@ import ./plan { Name, Positive }
 // What a wrapper has seen of one member in an open round.
 pub data Seat { member: Member, posting: Posting? = none, is_running: Bool = false }
 
+// A read error may pass, so a vote that met one is waited for just as a missing one is.
+pub fn Seat.is_read(self) -> Bool { @posting is some(found) and found.vote is not :unreadable(_) }
+
 // A copy on probation is waited for, or it could be too slow ever to return. But once it's dead as
 // well, it doesn't hold up every round.
 fn Seat.is_awaited(self) -> Bool {
-  @posting is none and (@is_running or not @member.is_on_probation())
+  not @is_read() and (@is_running or not @member.is_on_probation())
+}
+
+pub spec fn has_known_vote(seat: Seat) -> Bool {
+  seat.posting is some(found) and found.vote is :output(_) | :failure(_)
 }
 
 pub fn is_due(seats: [Seat], deadline: Moment, now: Moment) -> Bool {
   // No copy can hold a round open, and none whose vote counts is cut off early.
   claim if now >= deadline { result }
   claim if result and now < deadline {
-    every seat in seats { seat.member.probation_left > 0 or seat.posting is not none }
+    every seat in seats { seat.member.probation_left > 0 or has_known_vote(seat) }
   }
 
   // A copy on probation that's still running gets its chance to match.
   claim if result and now < deadline {
-    every seat in seats { not seat.is_running or seat.posting is not none }
+    every seat in seats { not seat.is_running or has_known_vote(seat) }
   }
 
   now >= deadline or not seats.any(seat => seat.is_awaited())
@@ -75,4 +82,21 @@ pub fn decide(round: Positive, seats: [Seat], deadline: Moment, sealed_by: Name)
 pub fn Decision.backers(self) -> List<Name> {
   :agreed(state) = @outcome else return []
   @ballots.filter(ballot => ballot.backs(state)).map(ballot => ballot.member.name)
+}
+
+// A halt is for good, so it's in doubt while a vote that would count hasn't been read.
+pub fn Decision.is_in_doubt(self) -> Bool {
+  @outcome is :halted
+    and @ballots.any(b => not b.member.is_on_probation() and b.vote is some(:unreadable(_)))
+}
+
+// Unless a decision is in doubt, its outcome is the same whatever its unreadable votes really hold.
+pub proof fn read_errors_have_no_say(sealed: Decision, really: [Ballot]) {
+  require not sealed.is_in_doubt() and really.size == sealed.ballots.size
+  require every i, ballot in sealed.ballots {
+    really[i].member == ballot.member
+      and (ballot.vote is some(:unreadable(_)) or really[i].vote == ballot.vote)
+  }
+
+  claim tally(really) == sealed.outcome
 }

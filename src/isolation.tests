@@ -3,8 +3,8 @@ import file_details
 import io
 import server/scenarios { HostProcess, main_host, run_command, wait, write_file }
 import ./rehearsal {
-  agreed_state, all_exit_with, deadline_of, make_unreadable, start_copy, tamper, wait_until,
-  with_run,
+  agreed_state, all_exit_with, deadline_of, make_unreadable, record_text, shown, start_copy, tamper,
+  wait_until, with_run,
 }
 
 with scenarios
@@ -87,5 +87,38 @@ test "whatever is wrong with a vote that's late or on probation, a split round s
     spoil(each(Place.all), each(Mess.all))
     for process in split { process.signal(:cont) }
     expect all_exit_with(1, split) and run_command("record run").exit_code == 1
+  })
+}
+
+fn mend_vote() {
+  tamper(() => file_details.chmod("run/round-000002/c.output", 0o644))
+}
+
+test "an unreadable vote only excludes its copy if it stays so until the deadline" {
+  with_run("a b c", 2, () => {
+    sound = start_without_c(false, "ok")
+    spoil(:output, :unreadable_file)
+    is_mended_in_time = each(true, false)
+    wait_until(deadline_of(2) + if is_mended_in_time { -300ms } else { 300ms })
+    mend_vote()
+
+    expect all_exit_with(0, sound)
+    expect record_text().lines().last()
+      == if is_mended_in_time {
+        "  c voted {shown("012")}"
+      } else {
+        "  c cast an unreadable vote (access is denied): EXCLUDED, reloads the agreed state, "
+          + "2 rounds to serve [read since: voted {shown("012")}]"
+      }
+  })
+}
+
+test "a round doesn't halt while an unreadable vote might make a majority" {
+  with_run("a b c", 2, () => {
+    split = start_without_c(false, "wrong")
+    spoil(:output, :unreadable_file)
+    expect all_exit_with(2, split)
+    expect run_command("record run").exit_code == 3
+    expect record_text().ends_with("c cast an unreadable vote (access is denied)")
   })
 }

@@ -88,6 +88,7 @@ fn describe_vote(vote: Vote) -> Text {
   match vote {
     :output(state) => "voted {digest.short(state)}"
     :failure(why) => "failed ({printf.replace_control_chars(why)})"
+    :unreadable(why) => "cast an unreadable vote ({printf.replace_control_chars(why)})"
   }
 }
 
@@ -111,5 +112,10 @@ fn since_the_seal(sealed: Vote?, posted: Vote?) -> Text {
 
   if posted == sealed { return "" }
   if sealed is none and posted is some(late) { return " [late: {describe_vote(late)}]" }
+  if posted is some(:unreadable(_)) { return " [its file can't be read now]" }
+  if sealed is some(:unreadable(_)) and posted is some(found) {
+    return " [read since: {describe_vote(found)}]"
+  }
+
   " [its file has changed since]"
 }

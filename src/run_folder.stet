@@ -54,7 +54,10 @@ pub fn RunFolder.join(self, name: Name) -> CopyLock {
   presence.acquire(@folder, name)
 }
 
-pub fn RunFolder.is_running(self, name: Name) -> Bool { presence.is_running(@folder, name) }
+// A copy whose lock can't be examined is taken to be running, which at worst costs a wait.
+pub fn RunFolder.is_running(self, name: Name) -> Bool {
+  presence.is_running(@folder, name) catch _ { true }
+}
 
 // Exclusive creation: the file appears whole, unless its name is taken, and then the first stands.
 // This isn't `save_new`, where a wrapper that froze halfway would keep all the others out.
@@ -90,7 +93,28 @@ pub fn RunFolder.post_failure(self, lock: CopyLock, round: Int, why: Str) {
   @publish(lock, failure_file(round, lock.name), "{why}\n")
 }
 
+// A vote that can't be read is dated like any other, so that one bad file needn't stop the run.
 pub fn RunFolder.posting(self, round: Int, name: Name) -> Posting? {
+  claim if succeeds {
+    RunFolder.read_posting(_, round, name) returned result
+      or (result is some(found)
+        and found.vote is :unreadable(_)
+        and last file_details.metadata_in returned some(details)
+        and found.arrived == details.changed.moment())
+  }
+
+  @read_posting(round, name) catch problem {
+    for file in [output_file(round, name), failure_file(round, name)] {
+      if file_details.metadata_in(@folder, file) is some(details) and details.kind is :file {
+        return Posting { vote: :unreadable("{problem.reason}"), arrived: details.changed.moment() }
+      }
+    }
+
+    fail problem
+  }
+}
+
+fn RunFolder.read_posting(self, round: Int, name: Name) -> Posting? {
   // A vote's time is its file's ctime, and nothing is read once that has been taken.
   claim if succeeds and result is some(found) {
     last file_details.metadata_of returned details and found.arrived == details.changed.moment()
@@ -139,14 +163,9 @@ fn dated(take vote: Vote, file: io.File) -> Posting {
   Posting { vote, arrived: file_details.metadata_of(file).changed.moment() }
 }
 
-// Returns none if the machine is out of inotify watches. They only make a wrapper react sooner.
+// A watch only makes a wrapper react sooner, so it can do without, as when the machine has run out.
 pub fn RunFolder.watch(self, round: Int) -> TreeWatch? {
-  file_watch.watch_tree(
-    "{@path}/{round_folder(round)}",
-    [],
-  ) catch io.Error { reason: :too_many, .. } {
-    return none
-  }
+  file_watch.watch_tree("{@path}/{round_folder(round)}", []) catch _ { return none }
 }
 
 pub fn RunFolder.is_sealed(self, round: Int) -> Bool { @folder.exists(decision_file(round)) }

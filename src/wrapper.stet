@@ -1,8 +1,9 @@
 // One copy's part in a run. No wrapper leads, so any of them may stop or freeze at any point.
+import error
 import file_watch { TreeWatch }
 import tasks
 import ./ballots { Member }
-import ./decision { Seat, decide, is_due }
+import ./decision { Seat, decide, has_known_vote, is_due }
 import ./digest
 import ./plan { Name, Positive }
 import ./presence { CopyLock }
@@ -111,11 +112,11 @@ spec fn is_as_found(round: Positive, seat: Seat) -> Bool {
   seat.posting is none or RunFolder.posting(_, round, seat.member.name) returned seat.posting
 }
 
-// A seat with no vote has been looked at since the clock was last read.
+// A seat with no known vote has been looked at since the clock was last read.
 spec fn is_fresh(round: Positive, seat: Seat) -> Bool {
-  seat.posting is not none
+  has_known_vote(seat)
     or after Clock.now returned _ {
-      RunFolder.posting(_, round, seat.member.name) returned none
+      RunFolder.posting(_, round, seat.member.name) returned seat.posting
         and RunFolder.is_running(_, seat.member.name) returned seat.is_running
     }
 }
@@ -127,15 +128,16 @@ fn Wrapper.see_sealed(self, round: Positive, members: [Member], deadline: Moment
       and decide(deadline: deadline) returned proposal
       and proposal.round == round
       and proposal.ballots.map(ballot => ballot.member) == members
+      and not proposal.is_in_doubt()
   }
 
   // A round is decided on what was found in its folder. It only goes without a copy's vote if that
-  // was still missing after the deadline, or the copy is on probation and dead.
+  // was still missing or unreadable after the deadline, or the copy is on probation and dead.
   claim before decide(_, seen, _, _) {
     last Clock.now returned time and every seat in seen {
       is_as_found(round, seat)
         and is_fresh(round, seat)
-        and if seat.posting is none and time < deadline {
+        and if not has_known_vote(seat) and time < deadline {
           seat.member.probation_left > 0 and not seat.is_running
         }
     }
@@ -153,7 +155,12 @@ fn Wrapper.see_sealed(self, round: Positive, members: [Member], deadline: Moment
     }
 
     if is_due(seats, deadline, now) {
-      return @run.seal(@lock, decide(round, seats, deadline, @lock.name))
+      proposal = decide(round, seats, deadline, @lock.name)
+      if proposal.is_in_doubt() {
+        fail error.other("round {round} has no majority so far, and a vote that can't be read")
+      }
+
+      return @run.seal(@lock, proposal)
     }
 
     wait_for_change(edit watch, deadline - now)
@@ -168,14 +175,16 @@ fn Wrapper.look_at(self, round: Positive, edit seat: Seat) {
     }
   }
 
-  if seat.posting is not none { return }
+  if seat.is_read() { return }
   seat.is_running = @run.is_running(seat.member.name)
   seat.posting = @run.posting(round, seat.member.name)
 }
 
 fn wait_for_change(edit watch: TreeWatch?, longest: Duration) {
   if edit watch is some(folder) {
-    _ = tasks.limit_waits(min(longest, recheck_interval), () => folder.next())
+    _ = tasks.limit_waits(min(longest, recheck_interval), () => folder.next()) catch _ {
+      watch = none
+    }
   } else {
     _ = tasks.sleep(min(longest, polling_interval))
   }
