@@ -3,8 +3,8 @@ import file_details
 import io
 import server/scenarios { HostProcess, main_host, run_command, wait, write_file }
 import ./rehearsal {
-  agreed_state, all_exit_with, deadline_of, make_unreadable, record_text, shown, start_copy, tamper,
-  wait_until, with_run,
+  agreed_state, all_exit_with, babble, deadline_of, make_unreadable, record_text, shown, start_copy,
+  tamper, wait_until, with_run,
 }
 
 with scenarios
@@ -120,5 +120,14 @@ test "a round doesn't halt while an unreadable vote might make a majority" {
     expect all_exit_with(2, split)
     expect run_command("record run").exit_code == 3
     expect record_text().ends_with("c cast an unreadable vote (access is denied)")
+  })
+}
+
+test "a huge vote from a copy on probation doesn't make the others late in the next round" {
+  with_run("a b c", 3, () => {
+    sound = [start_copy("a", "ok 1800 1800"), start_copy("b", "ok 1800 1800")]
+    _ = start_copy("c", "wrong babble")
+    expect all_exit_with(0, sound) and agreed_state() == "0123"
+    expect record_text().contains("voted {shown(babble())}")
   })
 }

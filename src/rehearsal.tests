@@ -14,9 +14,17 @@ import ./main
 // or else how many milliseconds it takes to give the right answer.
 pub type Behavior = ok | slow | wrong | crash | hang
 
+// What the step prints when its argument is `babble`. The simulated disk reads it in 300 ms.
+pub fn babble() -> Text { "x".repeat(10_000_000) }
+
 fn calculate() -> u8 {
   round = Env.get("VOTE_ROUND")?.to_int() else panic("the wrapper sets the round")
   word = "{Env.args().get(round - 1) else "ok"}"
+  if word == "babble" {
+    io.write_stdout(babble())
+    return 0
+  }
+
   behavior = if word.to_int() is some(ms) {
     _ = tasks.sleep(Duration.from_ms(ms))
     Behavior.ok
