@@ -131,3 +131,16 @@ test "a huge vote from a copy on probation doesn't make the others late in the n
     expect record_text().contains("voted {shown(babble())}")
   })
 }
+
+test "no vote, whenever it comes, takes time from a sound copy's next round" {
+  with_run("a b c", 3, () => {
+    // b finishes round 2 a little after a, so it's still reading when a seals.
+    sound = [start_copy("a", "ok 1500 1850"), start_copy("b", "ok {each(1600, 1750)} 1850")]
+    _ = start_copy("c", each("ok hang", "wrong hang"))
+    wait(500ms)
+    wait_until(deadline_of(2) + each(-1s, -400ms, 0s))
+    write_file("run/round-000002/c.{each("output", "failure")}", babble())
+    expect all_exit_with(0, sound)
+    expect sound.all(process => not process.stdout().contains("EXCLUDED"))
+  })
+}
