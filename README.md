@@ -69,7 +69,7 @@ Checked on every call:
 
 Only tested, besides what's named above:
 - A round has one decision, and one that was announced outlasts kills, freezes, disk errors and power cuts. This rests on the kernel's exclusive rename.
-- Unreadable files and junk in the place of one copy's vote or lock don't stop a majority of the others.
+- Unreadable files and junk in the place of one copy's vote or lock don't stop a majority of the others. A wrapper stops reading a huge vote once the round is sealed, so it keeps its time for the next.
 - A run gets anywhere at all: steps are started and stopped, and rounds are sealed.
 - Reading the command line, with its defaults, and the wording of all that's printed, including a halt and the record's votes, exclusions and returns.
 

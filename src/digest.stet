@@ -8,9 +8,15 @@ pub type Digest = Text where it.size == 64, it.bytes.all(c => c is '0'..='9' | '
 
 pub fn of(contents: [u8]) -> Digest { codec.hex(sha256.sha256(contents)) }
 
-pub fn of_file(file: io.File) -> Digest {
-  var hash = sha256.Sha256()
-  file.read_with(chunk => hash.add(chunk))
+// `between_chunks` can fail, to give up on a long file.
+pub fn of_file<E>(file: io.File, between_chunks: fn() fails E) -> Digest {
+  var hash = sha256.Sha256(), has_begun = false
+  file.read_with(chunk => {
+    if has_begun { between_chunks() }
+    has_begun = true
+    hash.add(chunk)
+  })
+
   codec.hex(hash.digest())
 }
 

@@ -18,6 +18,9 @@ import ./progress { Agreed, Progress }
 const plan_file = "plan.json"
 const initial_state_file = "initial-state"
 
+// A wrapper's reason is one short line. It goes into the decision, which everyone has to read.
+const max_failure_bytes = 4096
+
 pub type RunFolder { path: Path, folder: io.Folder, pub readonly plan: Plan }
 
 // The folder appears whole or not at all, and never takes the place of one that's in use.
@@ -94,7 +97,12 @@ pub fn RunFolder.post_failure(self, lock: CopyLock, round: Int, why: Str) {
 }
 
 // A vote that can't be read is dated like any other, so that one bad file needn't stop the run.
-pub fn RunFolder.posting(self, round: Int, name: Name) -> Posting? {
+pub fn RunFolder.posting<E>(
+  self,
+  round: Int,
+  name: Name,
+  between_chunks: fn() fails E = read_on,
+) -> Posting? {
   claim if succeeds {
     RunFolder.read_posting(_, round, name) returned result
       or (result is some(found)
@@ -103,7 +111,7 @@ pub fn RunFolder.posting(self, round: Int, name: Name) -> Posting? {
         and found.arrived == details.changed.moment())
   }
 
-  @read_posting(round, name) catch problem {
+  @read_posting(round, name, between_chunks) catch io.Error(problem) {
     for file in [output_file(round, name), failure_file(round, name)] {
       if file_details.metadata_in(@folder, file) is some(details) and details.kind is :file {
         return Posting { vote: :unreadable("{problem.reason}"), arrived: details.changed.moment() }
@@ -114,7 +122,15 @@ pub fn RunFolder.posting(self, round: Int, name: Name) -> Posting? {
   }
 }
 
-fn RunFolder.read_posting(self, round: Int, name: Name) -> Posting? {
+// For a caller that never gives up on a long vote.
+pub fn read_on() {}
+
+fn RunFolder.read_posting<E>(
+  self,
+  round: Int,
+  name: Name,
+  between_chunks: fn() fails E,
+) -> Posting? {
   // A vote's time is its file's ctime, and nothing is read once that has been taken.
   claim if succeeds and result is some(found) {
     last file_details.metadata_of returned details and found.arrived == details.changed.moment()
@@ -127,6 +143,7 @@ fn RunFolder.read_posting(self, round: Int, name: Name) -> Posting? {
     digest.of_file,
     io.File.read_all,
     file_details.metadata_of,
+    between_chunks,
   ]
 
   // It's this copy's vote, in this round.
@@ -143,11 +160,11 @@ fn RunFolder.read_posting(self, round: Int, name: Name) -> Posting? {
   }
 
   if @open_vote(output_file(round, name)) is some(output) {
-    return dated(:output(digest.of_file(output)), output)
+    return dated(:output(digest.of_file(output, between_chunks)), output)
   }
 
   failure = try @open_vote(failure_file(round, name))
-  dated(:failure(failure.read_all().utf8_lossy().trim()), failure)
+  dated(:failure(failure.read_all(max_failure_bytes).utf8_lossy().trim()), failure)
 }
 
 // Only a regular file is a vote. Junk in its place counts against that copy, and stops no other.

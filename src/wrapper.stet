@@ -20,6 +20,8 @@ const polling_interval = 10ms
 
 type Wrapper { run: read RunFolder, step: read Step, lock: CopyLock }
 
+type AlreadySealed {}
+
 // Plays until the run is complete or has halted.
 pub fn take_part(run: RunFolder, name: Name, calculation: Step) -> Phase {
   claim before Wrapper.play(_, _, _) { last RunFolder.follow returned none }
@@ -151,7 +153,7 @@ fn Wrapper.see_sealed(self, round: Positive, members: [Member], deadline: Moment
       invariant every other in seats { is_as_found(round, other) }
       invariant every i in 0..at { is_fresh(round, seats[i]) }
 
-      @look_at(round, edit seat)
+      @look_at(round, edit seat) catch AlreadySealed(_) { return }
     }
 
     if is_due(seats, deadline, now) {
@@ -177,7 +179,11 @@ fn Wrapper.look_at(self, round: Positive, edit seat: Seat) {
 
   if seat.is_read() { return }
   seat.is_running = @run.is_running(seat.member.name)
-  seat.posting = @run.posting(round, seat.member.name)
+
+  // A faulty vote may be huge, and after a seal, reading on would use up the next round's time.
+  seat.posting = @run.posting(round, seat.member.name, () => {
+    if @run.is_sealed(round) { fail AlreadySealed {} }
+  })
 }
 
 fn wait_for_change(edit watch: TreeWatch?, longest: Duration) {
