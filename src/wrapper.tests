@@ -138,6 +138,22 @@ test "a vote counts if it comes just before the deadline, and not if it comes ju
   })
 }
 
+test "a wrapper's vote counts exactly if it's in the folder by the deadline" {
+  (options, told) = each(("", "a voted"), ("--max-output 0", "a failed"))
+  step_ms = each(130..=160)
+  with_init("a --rounds 1 --deadline 200ms --start-within 0s", () => {
+    a = start_command("run run a {options} -- calc {step_ms}")
+    wait(100ms)
+    wait_until(deadline_of(1))
+    is_in_time =
+      ["output", "failure"].any(kind => read_file("run/round-000001/a.{kind}") is not none)
+    if step_ms is 130 | 160 { expect is_in_time == (step_ms == 130) }  // So the edge is covered.
+
+    expect a.wait_for_exit(1m) is not none
+    expect a.stdout().contains(if is_in_time { told } else { "a cast no vote in time" })
+  })
+}
+
 test "a deadline may be as good as forever" {
   with_run("a", 1, () => {
     expect run_command("init patient a --rounds 1 --deadline 300000000h").exit_code == 0
