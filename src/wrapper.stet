@@ -1,6 +1,8 @@
 // One copy's part in a run. No wrapper leads, so any of them may stop or freeze at any point.
 import error
+import file_details
 import file_watch { TreeWatch }
+import io
 import tasks
 import ./ballots { Member }
 import ./decision { Seat, decide, has_known_vote, is_due }
@@ -102,6 +104,14 @@ fn Wrapper.play(self, round: Positive, latest: Progress) {
 
 // No copy keeps a state of its own, which is how one that was outvoted is brought back.
 fn Wrapper.vote(self, round: Positive, agreed: Agreed, deadline: Moment) {
+  // A vote that's only saved after the deadline never appears with a time from before it.
+  claim before io.Folder.rename_new(_, _, _) {
+    after io.Folder.stage returned _ {
+      (last Clock.now returned now and now < deadline)
+        or (last file_details.metadata_of returned details and details.changed.moment() >= deadline)
+    }
+  }
+
   state = @run.load(agreed)
   match @step.run(@lock.name, round, state, deadline - Clock.now()) {
     :output(output) => @run.post_output(@lock, round, output)
