@@ -23,7 +23,8 @@
 - A step fails if it exits with another code than 0, is killed, or leaves a process running for over 100 ms. One that's stopped at the deadline posts nothing.
 - If a step can't be started at all, its wrapper exits with 2 without voting, so a mistyped command can be tried again.
 - Deadlines are on the wall clock, and keep running while every wrapper is down. A run that's resumed after its open round's deadline halts, unless a majority had already voted. Setting the clock shortens or lengthens the open round.
-- A vote's time is as exact as the file system's, usually to a few milliseconds. Copying, touching or changing the mode of a vote before the seal dates it anew.
+- A file's time lags the clock, usually by under 10 ms. A wrapper makes up for that just before it renames its vote into place. A vote can still be that late and count if it's placed by hand, or if the deadline passes between that check and the rename.
+- Copying, linking, touching or changing the mode of a vote before the seal dates it anew.
 - A folder, link or pipe in a vote's place isn't a vote. A NAME.failure of over 4,096 bytes, which no wrapper writes, is taken as unreadable.
 - A vote that's there but can't be read is waited for as a missing one is. If it would count, and there's no majority without it, the wrapper exits with 2 and leaves the round undecided. So does one that can't tell whether a vote is there.
 - A damaged decision, or one that's missing before a later round, is an error, and is never decided again. A damaged output is passed over while another backer's is intact, and the record flags it.

@@ -4,7 +4,7 @@ import error
 import io
 import ./plan { Name }
 
-const locks_folder = "wrappers"
+pub const locks_folder = "wrappers"
 
 // The right to act as one copy, which only one process has at a time.
 pub type CopyLock { pub readonly name: Name, _file: io.File }

@@ -8,6 +8,7 @@ import file_watch { TreeWatch }
 import io
 import json
 import system
+import tasks
 import ./ballots { Posting, Vote }
 import ./decision { Decision }
 import ./digest
@@ -64,15 +65,50 @@ pub fn RunFolder.is_running(self, name: Name) -> Bool {
 
 // Exclusive creation: the file appears whole, unless its name is taken, and then the first stands.
 // This isn't `save_new`, where a wrapper that froze halfway would keep all the others out.
-fn RunFolder.publish(self, lock: CopyLock, file: Str, contents: [u8]) {
-  claim never uses files except [io.Folder.remove, io.Folder.stage, io.Folder.rename_new]
+fn RunFolder.publish(
+  self,
+  lock: CopyLock,
+  round: Int,
+  file: Str,
+  contents: [u8],
+  deadline: Moment? = none,
+) {
+  claim never uses files except [
+    io.Folder.remove,
+    io.Folder.stage,
+    RunFolder.date_if_late,
+    io.Folder.rename_new,
+    io.Folder.sync,
+  ]
   claim before io.Folder.remove(_, removed, _) { removed == lock.draft_file() }
+  claim if succeeds {
+    after io.Folder.rename_new returned _ { io.Folder.sync(path: round_folder(round)) returned _ }
+  }
 
   draft = lock.draft_file()
   @folder.remove(draft, durable: false)  // A kill may have left one.
   @folder.stage(draft, contents, at: draft)
-  @folder.rename_new(draft, file) catch io.Error { reason: :exists, .. } {
-    @folder.remove(draft, durable: false)
+  if deadline is some(closes) { @date_if_late(lock, closes) }
+
+  // A durable rename would begin by syncing the draft again, and the deadline could pass meanwhile.
+  @folder.rename_new(draft, file, durable: false) catch io.Error { reason: :exists, .. } {
+    return @folder.remove(draft, durable: false)
+  }
+
+  @folder.sync(round_folder(round))
+  @folder.sync(presence.locks_folder)  // Or a power cut could leave the draft as a second name.
+}
+
+// A file's ctime lags the clock by some milliseconds, so a vote that's just late would seem timely.
+fn RunFolder.date_if_late(self, lock: CopyLock, deadline: Moment) {
+  claim never uses files except [files.read, file_details.set_metadata]
+  claim before file_details.set_metadata(path: touched) { touched == lock.draft_file() }
+
+  draft = lock.draft_file()
+  while Clock.now() >= deadline
+      and file_details.metadata_of(@folder.open(draft)).changed.moment() < deadline {
+    _ = tasks.sleep(1ms)
+    file_details.set_metadata(@folder, draft, modified: system.FileTime.of(deadline))
   }
 }
 
@@ -81,19 +117,19 @@ pub fn RunFolder.open_round(self, lock: CopyLock, round: Int) -> Moment {
   @folder.make_folders(round_folder(round))
   file = deadline_file(round)
   if not @folder.exists(file) {
-    @publish(lock, file, "{json.encode(Clock.now() + @plan.time_allowed(round))}\n")
+    @publish(lock, round, file, "{json.encode(Clock.now() + @plan.time_allowed(round))}\n")
   }
 
   saved = @folder.read(file)
   json.decode<Moment>(saved) catch e { fail damaged(@folder, file, "{e}") }
 }
 
-pub fn RunFolder.post_output(self, lock: CopyLock, round: Int, output: [u8]) {
-  @publish(lock, output_file(round, lock.name), output)
+pub fn RunFolder.post_output(self, lock: CopyLock, round: Int, output: [u8], deadline: Moment) {
+  @publish(lock, round, output_file(round, lock.name), output, deadline)
 }
 
-pub fn RunFolder.post_failure(self, lock: CopyLock, round: Int, why: Str) {
-  @publish(lock, failure_file(round, lock.name), "{why}\n")
+pub fn RunFolder.post_failure(self, lock: CopyLock, round: Int, why: Str, deadline: Moment) {
+  @publish(lock, round, failure_file(round, lock.name), "{why}\n", deadline)
 }
 
 // A vote that can't be read is dated like any other, so that one bad file needn't stop the run.
@@ -195,7 +231,12 @@ pub fn RunFolder.seal(self, lock: CopyLock, proposal: Decision) {
   }
 
   @folder.sync(round_folder(proposal.round))
-  @publish(lock, decision_file(proposal.round), "{json.pretty(json.encode(proposal))}\n")
+  @publish(
+    lock,
+    proposal.round,
+    decision_file(proposal.round),
+    "{json.pretty(json.encode(proposal))}\n",
+  )
 }
 
 // If the open round has been sealed, moves `run` past it and returns its decision.

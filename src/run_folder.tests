@@ -17,8 +17,7 @@ fn two_votes_in() -> RunFolder {
   run = open_to_edit("run")
   for name in roster[..2] {
     lock = run.join(name)
-    _ = run.open_round(lock, 1)
-    run.post_output(lock, 1, "x")
+    run.post_output(lock, 1, "x", run.open_round(lock, 1))
   }
 
   run
@@ -56,12 +55,19 @@ test "the first deadline, vote and seal stand" {
   _ = tasks.sleep(1s)
   expect run.open_round(lock, 1) == deadline
 
-  run.post_output(lock, 1, "y")
+  run.post_output(lock, 1, "y", deadline)
   expect run.posting(1, "a")?.vote == Vote.output(digest.of("x"))
 
   run.seal_as("b")
   run.seal_as("c")
   expect run.read_decision(1)?.sealed_by == "b"
+}
+
+test "a vote outlasts a power cut, with its time, and no draft is left" {
+  posted = two_votes_in().posting(1, "b") else panic("b has voted")
+  Disk.restart(each(0..10))
+  expect open_to_read("run").posting(1, "b") == posted
+  expect not io.exists("run/wrappers/b.draft")
 }
 
 test "a round stays open for the plan's deadline, and round 1 for the time to start as well" {
@@ -83,7 +89,8 @@ test "a failure is a vote, and a folder or a link isn't" {
   }
 
   expect run.posting(1, "c") is none
-  run.post_failure(run.join("c"), 1, "it exited with 1")
+  lock = run.join("c")
+  run.post_failure(lock, 1, "it exited with 1", run.open_round(lock, 1))
   expect run.posting(1, "c")?.vote == Vote.failure("it exited with 1")
 }
 

@@ -63,6 +63,7 @@ fn Wrapper.play(self, round: Positive, latest: Progress) {
   // The deadline that all the wrappers share is the one that closes the round and judges its votes.
   claim before is_due(_, closes, _) { RunFolder.open_round(round: round) returned closes }
   claim before decide(_, _, closes, _) { RunFolder.open_round(round: round) returned closes }
+  claim before Wrapper.vote(_, _, _, closes) { RunFolder.open_round(round: round) returned closes }
 
   // The step gets all the time that's left.
   claim before Step.run(_, _, _, _, time_left) {
@@ -114,8 +115,8 @@ fn Wrapper.vote(self, round: Positive, agreed: Agreed, deadline: Moment) {
 
   state = @run.load(agreed)
   match @step.run(@lock.name, round, state, deadline - Clock.now()) {
-    :output(output) => @run.post_output(@lock, round, output)
-    :failure(why) => @run.post_failure(@lock, round, why)
+    :output(output) => @run.post_output(@lock, round, output, deadline)
+    :failure(why) => @run.post_failure(@lock, round, why, deadline)
     :out_of_time => {}
   }
 }
