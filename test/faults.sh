@@ -104,3 +104,11 @@ touch -d '1 hour ago' late/round-000001/*.output
 expect_exit 1 "$PROGRAM" run late c true
 expect_exit 1 "$PROGRAM" record late
 expect_text out 'b cast no vote in time [late: voted'
+
+echo "output that's lost is an error, however the run stands"
+for run in complete open; do "$PROGRAM" init $run c --rounds 1 --state ../seed; done
+expect_exit 0 "$PROGRAM" run complete c cat
+for command in 'run complete c cat' 'run late c cat' 'record complete' 'record late' 'record open' \
+  'state complete' 'state open'; do
+  expect_exit 2 sh -c '"$PROGRAM" $0 > /dev/full' "$command"
+done
