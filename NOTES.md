@@ -28,4 +28,5 @@
 - A folder, link or pipe in a vote's place isn't a vote. A NAME.failure of over 4,096 bytes, which no wrapper writes, is taken as unreadable.
 - A vote that's there but can't be read is waited for as a missing one is. If it would count, and there's no majority without it, the wrapper exits with 2 and leaves the round undecided. So does one that can't tell whether a vote is there.
 - A damaged decision, or one that's missing before a later round, is an error, and is never decided again. A damaged output is passed over while another backer's is intact, and the record flags it.
+- A wrapper whose own output is lost, as to a full disk, keeps voting, and exits with 2 at the end. A closed pipe, as after `| head`, ends `run` or `record` with 141.
 - `init` needs a new or empty folder, in one that exists. Nothing is ever cleared out of a run's folder, so it grows by every copy's output in each round.

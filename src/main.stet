@@ -89,8 +89,9 @@ fn print_state(run: RunFolder) -> Phase {
 
 // Only a complete run exits with 0, so a script can't take an earlier state for the final one.
 fn report(phase: Phase) -> u8 {
-  claim (result == 0) == (phase is :complete)
+  claim if succeeds { (result == 0) == (phase is :complete) }
 
+  if Stdout.flush() is :failed(reason) { fail io.Error { path: "standard output", reason } }
   match phase {
     :complete => 0
     :halted(round) => io.report(halted_code, "vote: HALTED: round {round} had no majority")
