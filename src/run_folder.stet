@@ -81,6 +81,14 @@ fn RunFolder.publish(
     io.Folder.sync,
   ]
   claim before io.Folder.remove(_, removed, _) { removed == lock.draft_file() }
+
+  // The file only gets its name once it's whole and on the disk.
+  claim before io.Folder.rename_new(_, from, to) {
+    to == file
+      and from == lock.draft_file()
+      and io.Folder.stage(data: contents, at: from, durable: true) returned _
+  }
+
   claim if succeeds {
     after io.Folder.rename_new returned _ { io.Folder.sync(path: round_folder(round)) returned _ }
   }
@@ -125,6 +133,14 @@ pub fn RunFolder.open_round(self, lock: CopyLock, round: Int) -> Moment {
 }
 
 pub fn RunFolder.post_output(self, lock: CopyLock, round: Int, output: [u8], deadline: Moment) {
+  claim if succeeds {
+    RunFolder.publish(
+      round: round,
+      file: output_file(round, lock.name),
+      contents: output,
+    ) returned _
+  }
+
   @publish(lock, round, output_file(round, lock.name), output, deadline)
 }
 
@@ -230,6 +246,11 @@ pub fn RunFolder.seal(self, lock: CopyLock, proposal: Decision) {
     io.Folder.sync(path: round_folder(proposal.round)) returned _
   }
 
+  // Every sealer of a round competes for the same name.
+  claim before RunFolder.publish(_, _, round, file) {
+    round == proposal.round and file == decision_file(round)
+  }
+
   @folder.sync(round_folder(proposal.round))
   @publish(
     lock,
@@ -247,6 +268,9 @@ pub fn RunFolder.follow(self, edit run: Progress) -> Decision? {
       file == decision_file(round) and e.reason is :missing
     }
   }
+
+  // A decision that doesn't follow from the rounds before it is never passed on.
+  claim if succeeds and result is some(told) { Progress.advance(decision: told) returned true }
 
   // Nobody is told of a decision until its folder has been synced, or the next round has begun.
   claim if succeeds and result is some(told) {

@@ -60,6 +60,9 @@ fn Wrapper.play(self, round: Positive, latest: Progress) {
   proved require latest.phase == Phase.open(round)
   claim before Step.run(_, _, _, state, _) { digest.of(state) == latest.agreed.state }
 
+  // The claims on `vote` and `see_sealed` cover every vote and seal.
+  claim never uses RunFolder.publish except [RunFolder.open_round, Wrapper.vote, Wrapper.see_sealed]
+
   // The deadline that all the wrappers share is the one that closes the round and judges its votes.
   claim before is_due(_, closes, _) { RunFolder.open_round(round: round) returned closes }
   claim before decide(_, _, closes, _) { RunFolder.open_round(round: round) returned closes }
