@@ -5,6 +5,9 @@
 - **How long is a probation?** A number of rounds in a row, 3 unless `init` says otherwise, in which the copy posts the agreed output in time. A lapse starts the count again. No copy is excluded for good.
 - **Can a halted run go on?** No. The halt takes the place of the round's decision. To carry on, start a new run from the last agreed state.
 - **Is a copy faulty if its vote can't be read?** Yes, if that's still so at the deadline and the others have a majority without it. This may exclude a copy whose output was right. The alternative is to stop every wrapper, so that one bad file ends the run.
+- **Should a round's time run while no majority could vote?** It does. One wrapper starts the clock, even if it's on probation or its step is mistyped, and the run halts for good if the others come too late. The alternative is to start the clock only when a majority is running, so that a lost majority would wait and not halt.
+- **Should a step's output have a limit by default?** It has none. A step that prints without end takes gigabytes of memory by the deadline, from the machine that the sound copies share. `--max-output` prevents that, but any default would also refuse a large, sound state.
+- **Should deleting the latest decision be noticed?** It isn't, since only a later round shows that it existed. The round is decided again from its votes, and may halt if they've been dated anew. The alternative is a second record of each seal, outside the round's folder.
 
 ## Rules that must always hold
 1. A round has at most one decision, and once anyone has been told of it, it never changes.
@@ -21,7 +24,7 @@
 - A halted round excludes and returns nobody, since it doesn't show who was right.
 - A copy votes once in a round, even if its wrapper is restarted. A restarted wrapper prints the earlier rounds again as it catches up.
 - A step fails if it exits with another code than 0, is killed, or leaves a process running for over 100 ms. One that's stopped at the deadline posts nothing.
-- If a step can't be started at all, its wrapper exits with 2 without voting, so a mistyped command can be tried again.
+- If a step can't be started at all, its wrapper exits with 2 without voting, so a mistyped command can be tried again until the round's deadline.
 - Deadlines are on the wall clock, and keep running while every wrapper is down. A run that's resumed after its open round's deadline halts, unless a majority had already voted. Setting the clock shortens or lengthens the open round.
 - A file's time lags the clock, usually by under 10 ms. A wrapper makes up for that just before it renames its vote into place. A vote can still be that late and count if it's placed by hand, or if the deadline passes between that check and the rename.
 - Copying, linking, touching or changing the mode of a vote before the seal dates it anew.
