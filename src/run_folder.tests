@@ -100,6 +100,21 @@ test "a vote that can't be read isn't taken for a missing one" {
   expect run.posting(1, "a") fails io.Error { reason: :denied, .. }
 }
 
+test "a failure that's too long to go in a decision counts as unreadable" {
+  run = two_votes_in()
+  why = "x".repeat(each(4096, 4097))
+  io.save("run/round-000001/c.failure", why)
+  vote = run.posting(1, "c")?.vote
+  expect if why.size == 4096 { vote == Vote.failure(why) } else { vote is some(:unreadable(_)) }
+}
+
+test "a copy whose lock can't be examined isn't taken for dead" {
+  run = two_votes_in()
+  expect not run.is_running("a")
+  Fs.denied = ["run/wrappers/a.lock"]
+  expect run.is_running("a")
+}
+
 test "the agreed state is loaded from any backer that still holds it" {
   run = two_votes_in()
   run.seal_as("c")
