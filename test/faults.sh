@@ -61,6 +61,16 @@ expect_text out 'cast no vote in time'
 expect_text out 'round 7: 3 of 3'
 for file in left-behind hung; do flock -n $file true || fail "a $file process outlived its step"; done
 
+new_run "a step that babbles is stopped, though no limit was given" 3
+echo 'yes | head -c 200000000' > c.1  # It ends, so that a failure here can't take all the memory.
+for name in a b c; do
+  "$PROGRAM" run run $name -- sh ../step > $name.log 2>&1 &
+  started="$started $!"
+done
+finish 0 3
+expect_text out 'c failed (it printed over 67108864 bytes): EXCLUDED'
+expect_text out 'round 3: 3 of 3'
+
 new_run "a second fault during a probation halts the run" 5
 echo 'echo wrong' | tee c.1 > b.2
 for name in a b c; do start $name; done
