@@ -100,6 +100,13 @@ fn report(phase: Phase) -> u8 {
 }
 
 fn perform(action: Action) -> u8 {
+  // No step runs without a limit on its output, and the default leaves room for a state to double.
+  claim before exec.run(max_output_bytes: limit, input: given) {
+    action is :run(_, _, _, _, options)
+      and given is some(state)
+      and limit == (options.max_output else max(67_108_864, 2 * state.size))
+  }
+
   match action {
     :init(folder, copies, options) => {
       init(folder.path(), copies, options)
