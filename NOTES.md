@@ -6,7 +6,6 @@
 - **Can a halted run go on?** No. The halt takes the place of the round's decision. To carry on, start a new run from the last agreed state.
 - **Is a copy faulty if its vote can't be read?** Yes, if that's still so at the deadline and the others have a majority without it. This may exclude a copy whose output was right. The alternative is to stop every wrapper, so that one bad file ends the run.
 - **Should a round's time run while no majority could vote?** It does. One wrapper starts the clock, even if it's on probation or its step is mistyped, and the run halts for good if the others come too late. The alternative is to start the clock only when a majority is running, so that a lost majority would wait and not halt.
-- **Should a step's output have a limit by default?** It has none. A step that prints without end takes gigabytes of memory by the deadline, from the machine that the sound copies share. `--max-output` prevents that, but any default would also refuse a large, sound state.
 - **Should deleting the latest decision be noticed?** It isn't, since only a later round shows that it existed. The round is decided again from its votes, and may halt if they've been dated anew. The alternative is a second record of each seal, outside the round's folder.
 
 ## Rules that must always hold
@@ -17,6 +16,7 @@
 5. A copy that dissents, fails or is late is excluded, and counts again only after a whole probation. A copy that agrees in time, in a vote that can be read, is never excluded.
 6. Every step starts from the agreed state, so a faulty output is never carried into the next round.
 7. The record shows every vote, exclusion and return.
+8. However much a step prints, its wrapper stops it at the limit, and a majority of sound copies carries on.
 
 ## Other rules that a user would notice
 - A copy on probation is waited for only while its wrapper is running. So a dead copy delays one round, and a hung or frozen one delays each round to its deadline.
@@ -24,6 +24,7 @@
 - A halted round excludes and returns nobody, since it doesn't show who was right.
 - A copy votes once in a round, even if its wrapper is restarted. A restarted wrapper prints the earlier rounds again as it catches up.
 - A step fails if it exits with another code than 0, is killed, or leaves a process running for over 100 ms. One that's stopped at the deadline posts nothing.
+- The limit on output is for standard output. A step's standard error goes straight to its wrapper's, and isn't held or counted.
 - If a step can't be started at all, its wrapper exits with 2 without voting, so a mistyped command can be tried again until the round's deadline.
 - Deadlines are on the wall clock, and keep running while every wrapper is down. A run that's resumed after its open round's deadline halts, unless a majority had already voted. Setting the clock shortens or lengthens the open round.
 - A file's time lags the clock, usually by under 10 ms. A wrapper makes up for that just before it renames its vote into place. A vote can still be that late and count if it's placed by hand, or if the deadline passes between that check and the rename.

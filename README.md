@@ -27,7 +27,9 @@ A bit of gamma's output flips in round 2, so it prints:
 
 ## The step
 
-A step is any program that reads the state on standard input, prints the next state and exits with 0. It gets `VOTE_COPY` and `VOTE_ROUND` in its environment. At the round's deadline its wrapper, unless frozen, kills it with all that it started. Its output is held in memory, so give `run` a `--max-output BYTES` if it might print without end.
+A step is any program that reads the state on standard input, prints the next state and exits with 0. It gets `VOTE_COPY` and `VOTE_ROUND` in its environment. At the round's deadline its wrapper, unless frozen, kills it with all that it started.
+
+Its output is held in memory, so it has a limit: 67,108,864 bytes, or twice the size of the state that the step is given, whichever is more. A step that prints one byte more is killed at once, and has failed. `run --max-output BYTES` replaces that limit with a lower or a higher one.
 
 ## A round
 
@@ -59,6 +61,7 @@ Proved of the calls that the program makes, whatever the disk and the clock answ
 - A round is only sealed with a copy's vote still missing or unreadable if a look that began after the deadline found it so, or if the copy is on probation and was found dead before the look. Telling whether it's dead is only tested.
 - A vote's time is a ctime that's taken after its bytes have been read. A sealer never takes a read error for a missing vote. That the time and the hash are those of the vote's own file is only tested.
 - A wrapper only posts a vote if it had saved it before the deadline, or has seen it dated at or after the deadline. That the posted file then shows such a time is only tested. NOTES.md says when a vote that's a few milliseconds late can still count.
+- Every step is run with the limit on output that's given above, or else with `--max-output`. That it's killed at that limit, and that the others carry on, is only tested.
 - A wrapper only runs its step if it found no vote of its own in the round, and it posts exactly what the step printed.
 - Each of a round's files is written whole and synced before it gets its name, by an exclusive rename, and all the sealers of a round try for the same name.
 - A wrapper only announces a decision that it has read back, and it first syncs that round's folder unless the next round has begun. Telling whether it has is only tested.

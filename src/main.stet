@@ -1,7 +1,6 @@
 import cli
 import exec
 import io
-import system
 import ./digest
 import ./plan { Name, Plan, Positive, Roster }
 import ./presence
@@ -47,7 +46,9 @@ data InitOptions {
     start_within >= 0s, "--start-within can't be negative"
 
 data RunOptions {
-  max_output: Size?,  // count it as a failure if the step prints more than this
+  // count it as a failure if the step prints more than this.
+  // The default is 67108864, or twice the size of the step's state if that's more
+  max_output: Size?,
 }
 
 Action is cli.Cli
@@ -115,7 +116,7 @@ fn perform(action: Action) -> u8 {
     :run(folder, name, program, arguments, options) => {
       calculation = Step {
         command: exec.any_program(program.setting(), arguments),
-        max_output_bytes: options.max_output else system.no_limit,
+        max_output_bytes: options.max_output,
       }
 
       report(wrapper.take_part(run_folder.open_to_edit(folder.path()), name, calculation))

@@ -2,7 +2,10 @@
 import exec
 import ./plan { Name }
 
-pub data Step { command: Command, max_output_bytes: Int }
+pub data Step { command: Command, max_output_bytes: Size? }
+
+// A step's output is held in memory, on the machine that the sound copies share.
+fn default_output_limit(state_bytes: Size) -> Int { max(64 * 1024 * 1024, 2 * state_bytes) }
 
 pub type Attempt = output(List<u8>) | failure(why: Text) | out_of_time
 
@@ -29,17 +32,18 @@ pub fn Step.run(self, name: Name, round: Int, state: [u8], time_left: Duration) 
     ],
   }
 
+  output_limit: Int = @max_output_bytes else default_output_limit(state.size)
   ended = exec.run(
     @command,
     options,
     timeout: time_left,
-    max_output_bytes: @max_output_bytes,
+    max_output_bytes: output_limit,
     input: state,
     stop: exec.StopOptions { grace: 0s },  // Any grace would come out of the next round's time.
   ) catch e {
     return match e.result.status {
       :timed_out => :out_of_time
-      :too_large => :failure("it printed over {@max_output_bytes} bytes")
+      :too_large => :failure("it printed over {output_limit} bytes")
       :needs_terminal => :failure("it tried to use the terminal")
       :exited(_) | :killed(_) => :failure(why_failed(e.result.status))
       :not_runnable | :failed(_) | :canceled => fail e

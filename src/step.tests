@@ -24,6 +24,12 @@ test "a step that babbles is stopped" {
   expect attempt(Script { steps: [:stdout("12345")] }) == :failure("it printed over 4 bytes")
 }
 
+test "exactly the limit is allowed, and one byte more fails without waiting for the step" {
+  expect attempt(Script { steps: [:read_to_end, :stdout("1234")] }) == :output(copy "1234".bytes)
+  expect attempt(Script { steps: [:stdout("12345"), :sleep(1h)] })
+    == :failure("it printed over 4 bytes")
+}
+
 test "a step that can't be started isn't a vote" {
   expect attempt(Script { runnable: false }) fails exec.RunError { .. }
 }

@@ -1,17 +1,7 @@
 #!/bin/sh
 # Rehearses faults with the built program, $PROGRAM, and real processes, signals and locks.
 set -eu
-
-fail() { echo "$*"; exit 1; }
-expect_text() { grep -qF -- "$2" "$1" || fail "expected '$2' in $1, but got: $(cat "$1")"; }
-
-expect_exit() {
-  expected=$1
-  shift
-  code=0
-  "$@" > out 2> err || code=$?
-  [ "$code" = "$expected" ] || fail "$*: exited with $code, not $expected: $(cat err)"
-}
+. "$(dirname "$0")/helpers.sh"
 
 wait_for() { timeout 30 sh -c 'until [ -e "$0" ]; do sleep 0.02; done' "$1" || fail "no $1"; }
 

@@ -1,0 +1,15 @@
+# Checks that the scripts share.
+
+fail() { echo "$*"; exit 1; }
+expect_text() { grep -qF -- "$2" "$1" || fail "expected '$2' in $1, but got: $(cat "$1")"; }
+
+# Usage: expect_exit CODE COMMAND. What it prints is left in the files out and err.
+expect_exit() {
+  expected=$1
+  shift
+  code=0
+  "$@" > out 2> err || code=$?
+  [ "$code" = "$expected" ] || fail "$*: exited with $code, not $expected: $(cat err)"
+}
+
+expect_output() { [ "$(cat out)" = "$1" ] || fail "expected '$1', but got: $(cat out)"; }
