@@ -78,6 +78,62 @@ test "an open round lists the outputs and failures so far, whichever round it is
   })
 }
 
+// Plays round 1, in which c is excluded, and leaves round 2 with no deadline and no votes.
+fn exclude_c() {
+  copies = [start_copy("a", "ok hang"), start_copy("b", "ok hang"), start_copy("c", "wrong hang")]
+  wait(1s)
+  for process in copies { process.signal(:kill) }
+  remove_file("run/round-000002/deadline.json")
+}
+
+test "an open round doesn't show a majority that needs a copy on probation" {
+  with_run("a b c", 3, () => {
+    exclude_c()
+    write_file("run/round-000002/deadline.json", `"2100-01-01T00:00:00Z"`)
+    for name in ["a", "c"] { write_file("run/round-000002/{name}.output", "2\n") }
+    expect record_text().ends_with("""
+      round 2: not decided yet
+        a voted 53c234e5e847
+        c (on probation, not counted) voted 53c234e5e847
+      """)
+    expect run_command("record run").exit_code == 3
+  })
+}
+
+test "an open round marks its late votes" {
+  with_run("a b c", 3, () => {
+    exclude_c()
+    write_file("run/round-000002/deadline.json", `"2020-01-01T00:00:03Z"`)
+    write_file("run/round-000002/b.output", "2\n")
+    write_file("run/round-000002/c.failure", "it exited with 7\n")
+    expect record_text().ends_with("""
+      round 2: not decided yet
+        b cast no vote in time [late: voted 53c234e5e847]
+        c (on probation, not counted) cast no vote in time [late: failed (it exited with 7)]
+      """)
+  })
+}
+
+test "no vote is late in a round that has no deadline yet" {
+  with_run("a b c", 3, () => {
+    exclude_c()
+    wait(1m)
+    write_file("run/round-000002/b.output", "2\n")
+    expect record_text().ends_with("round 2: not decided yet\n  b voted 53c234e5e847")
+    expect run_command("record run").exit_code == 3
+  })
+}
+
+test "a damaged deadline is the same error for record as for run, even with no votes" {
+  with_run("a b c", 3, () => {
+    exclude_c()
+    write_file("run/round-000002/deadline.json", each("", "null", `"soon"`))
+    ended = run_command("record run")
+    expect ended.exit_code == 2 and ended.stderr.contains("is damaged")
+    expect ended.stderr == run_command("run run a calc").stderr
+  })
+}
+
 test "an output or a failure that comes after the seal is added to its line, and changes no other" {
   with_run("a b c", 2, () => {
     expect all_exit_with(0, [start_copy("a"), start_copy("b")])
