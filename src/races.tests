@@ -96,3 +96,21 @@ test "a run that moves on while it's being read isn't taken to be damaged" {
     expect (reader.exit_code, reader.stdout[..]) is (3, "0") | (0, "012")
   })
 }
+
+test "the record never shows a late vote as a good one, even if the round opens as it's read" {
+  with_run("a b c", 1, () => {
+    operation = each(1..=40)
+    (shown_then, changed) = sim.pause_at_file_operation(operation, 1m, record_text, _ => {
+      post_first_vote()
+      wait_until(deadline_of(1) + 1s)
+      write_file("run/round-000001/b.output", "01")
+    })
+
+    if operation == 1 {
+      expect shown_then.contains("b cast no vote in time [late: voted")
+    }
+
+    if operation == 40 { expect changed is none }  // So no operation was left out.
+    expect shown_then.contains("not decided yet") and not shown_then.contains("b voted")
+  })
+}

@@ -1,3 +1,4 @@
+import json
 import server/scenarios { main_host, remove_file, run_command, wait, write_file }
 import ./rehearsal { all_exit_with, make_unreadable, record_text, shown, start_copy, with_run }
 
@@ -111,6 +112,30 @@ test "an open round marks its late votes" {
         b cast no vote in time [late: voted 53c234e5e847]
         c (on probation, not counted) cast no vote in time [late: failed (it exited with 7)]
       """)
+  })
+}
+
+test "whoever posts whatever, and whenever, its line is the same before and after a halt" {
+  name = each("b", "c")
+  (is_late, is_readable) = (each(true, false), each(true, false))
+  file: Path = "run/round-000002/{name}.{each("output", "failure")}"
+  with_run("a b c", 3, () => {
+    exclude_c()
+    write_file("run/round-000002/deadline.json", json.encode(Clock.now() + 1s))
+    wait(if is_late { 1100ms } else { 800ms })
+    write_file("{file}", "2")
+    if not is_readable { make_unreadable(file) }
+    wait(1s)
+
+    line = copy record_text().lines().last() else panic("there's a record")
+    expect line.starts_with("  {name} ")
+    expect line.contains("(on probation, not counted)") == (name == "c")
+    expect line.contains("cast no vote in time [late: ") == is_late
+
+    // A round isn't halted while a vote that would count can't be read.
+    is_in_doubt = name == "b" and not is_late and not is_readable
+    expect all_exit_with(if is_in_doubt { 2 } else { 1 }, [start_copy("a")])
+    expect record_text().lines().last_items(3).has(line)
   })
 }
 
