@@ -15,13 +15,14 @@
 4. A late vote, or one from a copy on probation, never changes what is decided.
 5. A copy that dissents, fails or is late is excluded, and counts again only after a whole probation. A copy that agrees in time, in a vote that can be read, is never excluded.
 6. Every step starts from the agreed state, so a faulty output is never carried into the next round.
-7. The record shows every vote, exclusion and return.
+7. The record shows every vote, exclusion and return. It never shows a late vote, or one from a copy on probation, as if it counted.
 8. However much a step prints, its wrapper stops it at the limit, and a majority of sound copies carries on.
 
 ## Other rules that a user would notice
 - A copy on probation is waited for only while its wrapper is running. So a dead copy delays one round, and a hung or frozen one delays each round to its deadline.
 - A wrapper on probation may still open and seal rounds. Only its vote doesn't count.
 - A halted round excludes and returns nobody, since it doesn't show who was right.
+- The record gives a vote in an open round the words that it would have in a halted one. A copy that has posted nothing has no line. If the round has no deadline yet, no vote is late, and a damaged deadline is an error, as it is for `run`.
 - A copy votes once in a round, even if its wrapper is restarted. A restarted wrapper prints the earlier rounds again as it catches up.
 - A step fails if it exits with another code than 0, is killed, or leaves a process running for over 100 ms. One that's stopped at the deadline posts nothing.
 - The limit on output is for standard output. A step's standard error goes straight to its wrapper's, and isn't held or counted.

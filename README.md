@@ -21,7 +21,7 @@ A bit of gamma's output flips in round 2, so it prints:
     round 4: 2 of 3 agreed on 7a64a8197b4d; gamma (on probation, not counted) voted 7a64a8197b4d: RETURNS
     round 5: 3 of 3 agreed on b3636b997e30; gamma voted b3636b997e30
 
-`./vote record demo` then prints every copy's votes, exclusions and returns, and `./vote state demo` prints the latest agreed state. Both also work during a run. With a slower step, try `kill -STOP` or `kill -KILL` on a wrapper, and then continue or restart it.
+`./vote record demo` then prints every copy's votes, exclusions and returns, and `./vote state demo` prints the latest agreed state. Both also work during a run, and the record marks a vote that's late or on probation even while its round is open. With a slower step, try `kill -STOP` or `kill -KILL` on a wrapper, and then continue or restart it.
 
 `run`, `record` and `state` exit with 0 if the run is complete, 1 if it has halted, 2 for an error, and 3 if it's still undecided. `./vote init --help` lists the options.
 
@@ -53,6 +53,7 @@ Proved, given the votes and times that a wrapper has read:
 - A decision holds every vote that came in time, and no other.
 - A round is only sealed with an unreadable vote if nothing that the vote might hold could change the outcome.
 - No decision is accepted after a halt, out of order, or for a different roster or standing. A wrapper that has read a halt plays no more rounds.
+- In the record of an open round, the line for a vote on probation says first that it's not counted, and the line for any other late vote says first that none was cast in time.
 - By the probation rule, a copy counts exactly when it hasn't lapsed in the last `--probation` rounds. Each agreed round applies that rule to every copy, and a halted round changes nobody's standing.
 
 Proved of the calls that the program makes, whatever the disk and the clock answer:
@@ -66,7 +67,7 @@ Proved of the calls that the program makes, whatever the disk and the clock answ
 - Each of a round's files is written whole and synced before it gets its name, by an exclusive rename, and all the sealers of a round try for the same name.
 - A wrapper only announces a decision that it has read back, and it first syncs that round's folder unless the next round has begun. Telling whether it has is only tested.
 - A round isn't played again because its decision is damaged or can't be read.
-- `record` passes over no decision that it reads, prints as many ballots as each has, and lists every vote that it finds in the open round. What the lines say is only tested.
+- `record` passes over no decision that it reads, prints as many ballots as each has, and lists every vote that it finds in the open round, judged by a deadline that it reads after the votes. That it uses each copy's present standing is only tested.
 
 Checked on every call:
 - A step is given only bytes whose SHA-256 is the agreed one.
@@ -76,6 +77,6 @@ Only tested, besides what's named above:
 - A round has one decision, and one that was announced outlasts kills, freezes, disk errors and power cuts. This rests on the kernel's exclusive rename.
 - Unreadable files and junk in the place of one copy's vote or lock don't stop a majority of the others. A wrapper stops reading a huge vote once the round is sealed, so it keeps its time for the next.
 - A run gets anywhere at all: steps are started and stopped, and rounds are sealed.
-- Reading the command line, with its defaults, and the wording of all that's printed, including a halt and the record's votes, exclusions and returns.
+- Reading the command line, with its defaults, and the rest of the wording of all that's printed, including a halt and the record's votes, exclusions and returns.
 
 The tests run real wrappers on a simulated machine with injected faults, hold one up at each file operation while votes arrive or change, compare generated runs with a model, and send real signals to the built program.

@@ -1,7 +1,7 @@
 // Puts a run's votes, exclusions and returns into words.
 import io
 import printf
-import ./ballots { Ballot, Outcome, Vote, quorum }
+import ./ballots { Ballot, Member, Outcome, Posting, Vote, ballot_of, quorum }
 import ./decision { Decision }
 import ./digest
 import ./plan { Name, Positive }
@@ -18,13 +18,14 @@ pub fn print(run: RunFolder) -> Phase {
   }
 
   claim if succeeds and result is :open(round) { print_open(round: round) returned _ }
+  claim before print_open(_, _, members) { members.map(member => member.name) == run.plan.roster }
 
   Console.print(
     "roster: {run.plan.roster.join(" ")} (a majority is {quorum(run.plan.roster.size)})"
   )
   var latest = Progress(run.plan)
   while run.follow(edit latest) is some(sealed) { print_sealed(run, sealed) }
-  if latest.phase is :open(round) { print_open(run, round) }
+  if latest.phase is :open(round) { print_open(run, round, latest.members) }
   latest.phase
 }
 
@@ -35,29 +36,64 @@ fn print_sealed(run: RunFolder, sealed: Decision) {
   for ballot in sealed.ballots {
     posted = run.posting(sealed.round, ballot.member.name)?.vote
     told = describe(ballot, sealed.outcome, run.plan.probation)
-    Console.print("  {told}{since_the_seal(ballot.vote, posted)}")
+    Console.print("  {told}{note_on_file(ballot.vote, posted)}")
   }
 }
 
-fn print_open(run: RunFolder, round: Int) {
+fn print_open(run: RunFolder, round: Int, members: [Member]) {
   // Every copy's vote is looked for, and each one that's found is printed.
   claim if succeeds {
-    every name in run.plan.roster { RunFolder.posting(_, round, name) returned _ }
+    every member in members { RunFolder.posting(_, round, member.name) returned _ }
   }
 
   claim if succeeds {
     after RunFolder.posting(_, _, name) returned some(found) {
-      Console.print(open_line(name, found.vote)) called
+      last RunFolder.deadline(round: round) returned closes and any member in members {
+        member.name == name and Console.print(open_line(member, found, closes)) called
+      }
     }
   }
 
   Console.print("round {round}: not decided yet")
-  for name in run.plan.roster {
-    if run.posting(round, name) is some(posted) { Console.print(open_line(name, posted.vote)) }
+  var votes = List<(Member, Posting)>()
+  for member in members {
+    invariant every RunFolder.posting(_, _, name) returned found {
+      found is none or any vote in votes {
+        members.has(vote.0) and vote.0.name == name and found == vote.1
+      }
+    }
+
+    if run.posting(round, member.name) is some(posted) { votes.push((member, posted)) }
+  }
+
+  // This is read last. Otherwise it could be set, and a late vote posted, in between.
+  deadline = run.deadline(round)
+  for at, (member, posted) in votes {
+    invariant every i in 0..at {
+      Console.print(open_line(votes[i].0, votes[i].1, deadline)) called
+    }
+
+    Console.print(open_line(member, posted, deadline))
   }
 }
 
-fn open_line(name: Name, vote: Vote) -> Text { "  {name} {describe_vote(vote)}" }
+fn open_line(member: Member, posted: Posting, deadline: Moment?) -> Text {
+  // A vote that doesn't count says so before it says what it was.
+  spec is_late = deadline is some(closes) and posted.arrived >= closes
+  claim if member.probation_left > 0 {
+    result.starts_with("  {member.name} (on probation, not counted) ")
+  } else if is_late {
+    result.starts_with("  {member.name} cast no vote in time [late: ")
+  }
+
+  ballot = if deadline is some(closes) {
+    ballot_of(member, posted, closes)
+  } else {
+    Ballot { member, vote: posted.vote }
+  }
+
+  "  {describe_ballot(ballot)}{note_on_file(ballot.vote, posted.vote)}"
+}
 
 // What a wrapper prints about a round.
 pub fn own_line(sealed: Decision, name: Name, probation_rounds: Positive) -> Text {
@@ -77,10 +113,15 @@ fn headline(sealed: Decision) -> Text {
 }
 
 fn describe(ballot: Ballot, outcome: Outcome, probation_rounds: Positive) -> Text {
+  var line = describe_ballot(ballot)
+  if consequence(ballot, outcome, probation_rounds) is some(words) { line += ": {words}" }
+  line
+}
+
+fn describe_ballot(ballot: Ballot) -> Text {
   var line = "{ballot.member.name} "
   if ballot.member.is_on_probation() { line += "(on probation, not counted) " }
   line += if ballot.vote is some(vote) { describe_vote(vote) } else { "cast no vote in time" }
-  if consequence(ballot, outcome, probation_rounds) is some(words) { line += ": {words}" }
   line
 }
 
@@ -106,14 +147,14 @@ fn consequence(ballot: Ballot, outcome: Outcome, probation_rounds: Positive) -> 
   }
 }
 
-// A decision has only the votes that came in time, so late ones are found by their files.
-fn since_the_seal(sealed: Vote?, posted: Vote?) -> Text {
-  claim result.is_empty() == (posted == sealed)
+// A ballot only has a vote that came in time, so a late one is found by its file.
+fn note_on_file(cast: Vote?, posted: Vote?) -> Text {
+  claim result.is_empty() == (posted == cast)
 
-  if posted == sealed { return "" }
-  if sealed is none and posted is some(late) { return " [late: {describe_vote(late)}]" }
+  if posted == cast { return "" }
+  if cast is none and posted is some(late) { return " [late: {describe_vote(late)}]" }
   if posted is some(:unreadable(_)) { return " [its file can't be read now]" }
-  if sealed is some(:unreadable(_)) and posted is some(found) {
+  if cast is some(:unreadable(_)) and posted is some(found) {
     return " [read since: {describe_vote(found)}]"
   }
 

@@ -128,6 +128,16 @@ pub fn RunFolder.open_round(self, lock: CopyLock, round: Int) -> Moment {
     @publish(lock, round, file, "{json.encode(Clock.now() + @plan.time_allowed(round))}\n")
   }
 
+  @read_deadline(round)
+}
+
+// Returns none if no wrapper has opened the round.
+pub fn RunFolder.deadline(self, round: Int) -> Moment? {
+  @read_deadline(round) catch io.Error { reason: :missing, .. } { return none }
+}
+
+fn RunFolder.read_deadline(self, round: Int) -> Moment {
+  file = deadline_file(round)
   saved = @folder.read(file)
   json.decode<Moment>(saved) catch e { fail damaged(@folder, file, "{e}") }
 }
