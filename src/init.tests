@@ -1,0 +1,102 @@
+// Making a run in a folder that's already there, or that others are using.
+import file_details
+import io
+import sim
+import server/scenarios {
+  CommandResult, check_all_or_nothing, main_host, read_file, run_command, write_file,
+}
+import ./main
+import ./rehearsal { tamper }
+
+with scenarios
+
+// The working folder, /here, starts empty. Each copy's name is also a state, in /tmp.
+fn with_tool(scene: fn()) {
+  scenarios.run(main.main, autostart: false, files: [("/tmp/a", "a"), ("/tmp/b", "b")], scene)
+}
+
+fn init(folder: Str, name: Str) -> Text { "init {folder} {name} --rounds 1 --state /tmp/{name}" }
+
+// Which folder this is, whatever its name, and what's in it.
+fn look_in(folder: Path) -> (Int, List<Text>) {
+  main_host().run_function(() => {
+    (
+      file_details.metadata_of(io.Folder.open_to_read(folder)).inode,
+      io.list_names(folder),
+    ) catch _ {
+      panic("the disk works")
+    }
+  })
+}
+
+// An empty folder, and one of the ways to name it.
+fn each_empty_folder() -> (Path, Text) {
+  if each(true, false) {
+    return ("/here", each(".", "./", "/here", "/here/", "../here"))
+  }
+
+  tamper(() => {
+    io.make_folders("g")
+    file_details.make_symlink("g", "link")
+  })
+
+  ("/here/g", each("g", "g/", "g/.", "./g", "g/../g", "/here/g", "link", "link/."))
+}
+
+test "an empty folder itself gets the run, however it's named" {
+  with_tool(() => {
+    (folder, name) = each_empty_folder()
+    (inode, _) = look_in(folder)
+    expect run_command(init(name, "a")) == CommandResult {}
+    expect look_in(folder) == (inode, ["initial-state", "plan.json"])
+    expect run_command("state {name}").stdout == "a"
+  })
+}
+
+test "a folder with anything in it is refused and left as it was, however it's named" {
+  with_tool(() => {
+    (folder, name) = each_empty_folder()
+    file = "{folder}/{each("notes", ".hidden", "inner/notes", "initial-state", "plan.json")}"
+    write_file(file, "mine")
+    before = look_in(folder)
+
+    refused = run_command(init(name, "a"))
+    expect refused.exit_code == 2 and refused.stderr.ends_with("it already exists\n")
+    expect look_in(folder) == before and read_file(file) == "mine"
+  })
+}
+
+test "whatever fails, an empty folder gets a whole run or none, and init can be tried again" {
+  with_tool(() => check_all_or_nothing(init(".", "a"), reads: ["state .", "record ."]))
+}
+
+// Holds `first` up before one of its file operations, and runs `second` meanwhile.
+fn each_race(first: Str, second: Str) -> (CommandResult, CommandResult) {
+  operation = each(1..=100)
+  (held, meanwhile) =
+    sim.pause_at_file_operation(operation, 1m, () => run_command(first), _ => run_command(second))
+  if operation == 100 { expect meanwhile is none }  // So no operation was left out.
+  (held, meanwhile else run_command(second))
+}
+
+test "of two inits that race, exactly one succeeds, with its own plan and state" {
+  with_tool(() => {
+    (name, other_name) = each((".", "/here"), ("new", "./new"))
+    (a, b) = each_race(init(name, "a"), init(other_name, "b"))
+    expect (a.exit_code, b.exit_code) is (0, 2) | (2, 0)
+
+    winner = if a.exit_code == 0 { "a" } else { "b" }
+    expect run_command("record {name}").stdout.starts_with("roster: {winner} ")
+    expect run_command("state {name}").stdout == winner
+  })
+}
+
+test "nobody sees half of a new run" {
+  with_tool(() => {
+    name = each(".", "new")
+    before = run_command("state {name}")
+    (made, seen) = each_race(init(name, "a"), "state {name}")
+    expect made == CommandResult {}
+    expect seen == before or (seen.exit_code == 3 and seen.stdout == "a")
+  })
+}
