@@ -17,6 +17,7 @@
 6. Every step starts from the agreed state, so a faulty output is never carried into the next round.
 7. The record shows every vote, exclusion and return. It never shows a late vote, or one from a copy on probation, as if it counted.
 8. However much a step prints, its wrapper stops it at the limit, and a majority of sound copies carries on.
+9. No wrapper ever sees half of a new run, and of several `init`s that race for one folder, exactly one succeeds, with its own plan and state.
 
 ## Other rules that a user would notice
 - A copy on probation is waited for only while its wrapper is running. So a dead copy delays one round, and a hung or frozen one delays each round to its deadline.
@@ -34,4 +35,7 @@
 - A vote that's there but can't be read is waited for as a missing one is. If it would count, and there's no majority without it, the wrapper exits with 2 and leaves the round undecided. So does one that can't tell whether a vote is there.
 - A damaged decision, or one that's missing before a later round, is an error, and is never decided again. A damaged output is passed over while another backer's is intact, and the record flags it.
 - A wrapper whose own output is lost, as to a full disk, keeps voting, and exits with 2 at the end. A closed pipe, as after `| head`, ends `run` or `record` with 141.
-- `init` needs a new or empty folder, in one that exists. Nothing is ever cleared out of a run's folder, so it grows by every copy's output in each round.
+- `init` needs a new or empty folder, in one that exists. An empty one gets the run itself, however it's named, even by a link. One that isn't empty, or that another `init` is filling, is refused with "it already exists" and left as it was.
+- An `init` that's killed while it fills a folder may leave .unfinished-vote-init there, with or without initial-state. That isn't a run, and the next `init` clears it away if the folder holds nothing else.
+- `init` syncs the folder's own name unless it's given as `.` or by a link. In those cases a power cut could take away a folder that was only just made, on a disk that doesn't save its name with its files.
+- Nothing is ever cleared out of a run's folder, so it grows by every copy's output in each round.

@@ -23,7 +23,7 @@ A bit of gamma's output flips in round 2, so it prints:
 
 `./vote record demo` then prints every copy's votes, exclusions and returns, and `./vote state demo` prints the latest agreed state. Both also work during a run, and the record marks a vote that's late or on probation even while its round is open. With a slower step, try `kill -STOP` or `kill -KILL` on a wrapper, and then continue or restart it.
 
-`run`, `record` and `state` exit with 0 if the run is complete, 1 if it has halted, 2 for an error, and 3 if it's still undecided. `./vote init --help` lists the options.
+`run`, `record` and `state` exit with 0 if the run is complete, 1 if it has halted, 2 for an error, and 3 if it's still undecided. `init` takes a new folder or an empty one, such as `.`, and `./vote init --help` lists its options.
 
 ## The step
 
@@ -58,6 +58,7 @@ Proved, given the votes and times that a wrapper has read:
 
 Proved of the calls that the program makes, whatever the disk and the clock answer:
 - The plan that `init` saves has the roster, rounds, probation and times that it was given. That they read back the same is only tested.
+- In a folder that's already there, `init` only gives the plan its name once it and the initial state are written and synced. It only clears away an unfinished `init` if its listing shows that one's draft, and nothing else but an initial state.
 - A wrapper closes a round and judges its votes by the deadline that it read, and gives its step all the time until then. Setting, saving and reading that deadline are only tested.
 - A round is only sealed with a copy's vote still missing or unreadable if a look that began after the deadline found it so, or if the copy is on probation and was found dead before the look. Telling whether it's dead is only tested.
 - A vote's time is a ctime that's taken after its bytes have been read. A sealer never takes a read error for a missing vote. That the time and the hash are those of the vote's own file is only tested.
@@ -75,6 +76,7 @@ Checked on every call:
 
 Only tested, besides what's named above:
 - A round has one decision, and one that was announced outlasts kills, freezes, disk errors and power cuts. This rests on the kernel's exclusive rename.
+- A new run appears whole or not at all, and exactly one of several racing `init`s succeeds. An empty folder is filled where it is, and any other is left alone.
 - Unreadable files and junk in the place of one copy's vote or lock don't stop a majority of the others. A wrapper stops reading a huge vote once the round is sealed, so it keeps its time for the next.
 - A run gets anywhere at all: steps are started and stopped, and rounds are sealed.
 - Reading the command line, with its defaults, and the rest of the wording of all that's printed, including a halt and the record's votes, exclusions and returns.

@@ -3,7 +3,7 @@ import file_details
 import io
 import sim
 import server/scenarios {
-  CommandResult, check_all_or_nothing, main_host, read_file, run_command, write_file,
+  CommandResult, check_all_or_nothing, main_host, power_loss, read_file, run_command, write_file,
 }
 import ./main
 import ./rehearsal { tamper }
@@ -12,7 +12,10 @@ with scenarios
 
 // The working folder, /here, starts empty. Each copy's name is also a state, in /tmp.
 fn with_tool(scene: fn()) {
-  scenarios.run(main.main, autostart: false, files: [("/tmp/a", "a"), ("/tmp/b", "b")], scene)
+  scenarios.run(main.main, autostart: false, files: [("/tmp/a", "a"), ("/tmp/b", "b")], () => {
+    tamper(() => io.remove("data"))  // Every simulated machine comes with this folder.
+    scene()
+  })
 }
 
 fn init(folder: Str, name: Str) -> Text { "init {folder} {name} --rounds 1 --state /tmp/{name}" }
@@ -58,6 +61,8 @@ test "a folder with anything in it is refused and left as it was, however it's n
     (folder, name) = each_empty_folder()
     file = "{folder}/{each("notes", ".hidden", "inner/notes", "initial-state", "plan.json")}"
     write_file(file, "mine")
+    mode = each(0o755, 0o555)
+    tamper(() => file_details.chmod(folder, mode))
     before = look_in(folder)
 
     refused = run_command(init(name, "a"))
@@ -68,6 +73,38 @@ test "a folder with anything in it is refused and left as it was, however it's n
 
 test "whatever fails, an empty folder gets a whole run or none, and init can be tried again" {
   with_tool(() => check_all_or_nothing(init(".", "a"), reads: ["state .", "record ."]))
+}
+
+test "a run outlasts a power cut, even in a folder that had only just been made" {
+  with_tool(() => {
+    tamper(() => io.make_folders("g", durable: false))
+    expect run_command(init(each("g", "g/.", "/here/g/"), "a")) == CommandResult {}
+    power_loss()
+    expect run_command("state g").stdout == "a"
+  })
+}
+
+test "an init that fills the disk leaves the folder empty" {
+  with_tool(() => {
+    write_file("/tmp/a", "a".repeat(100_000))
+    main_host().edit_disk((edit disk) => { disk.free_bytes = 50_000 })
+    expect run_command(init(".", "a")).exit_code == 2
+    expect look_in("/here").1.is_empty()
+  })
+}
+
+test "an init that's killed at any point leaves nothing in the next one's run" {
+  with_tool(() => {
+    operation = each(1..=100)
+    (_, killed) =
+      sim.pause_at_file_operation(operation, 1m, () => run_command(init(".", "a")), sim.kill)
+    if operation == 100 { expect killed is none }  // So no operation was left out.
+
+    had_finished = read_file("plan.json") is not none
+    expect run_command(init(".", "b")).exit_code == if had_finished { 2 } else { 0 }
+    expect run_command("state .").stdout == if had_finished { "a" } else { "b" }
+    expect look_in("/here").1 == ["initial-state", "plan.json"]
+  })
 }
 
 // Holds `first` up before one of its file operations, and runs `second` meanwhile.

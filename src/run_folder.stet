@@ -17,6 +17,7 @@ import ./presence { CopyLock }
 import ./progress { Agreed, Progress }
 
 const plan_file = "plan.json"
+const plan_draft = ".unfinished-vote-init"
 const initial_state_file = "initial-state"
 
 // A wrapper's reason is one short line. It goes into the decision, which everyone has to read.
@@ -24,18 +25,64 @@ const max_failure_bytes = 4096
 
 pub type RunFolder { path: Path, folder: io.Folder, pub readonly plan: Plan }
 
-// The folder appears whole or not at all, and never takes the place of one that's in use.
+// The run appears whole or not at all, in a new folder or an empty one.
 pub fn create(path: Path, plan: Plan, initial_state: [u8]) {
-  options = system.TreeOptions {
-    max_total_bytes: system.no_limit,
-    mode: 0o666,
-    allow_empty_target: true,
+  plan_text = "{json.pretty(json.encode(plan))}\n"
+  if io.stat(path)?.kind is some(:folder) {
+    io.sync_parent(path)  // Whoever made the folder may not have.
+    return create_in(io.Folder.open_to_edit(path), plan_text, initial_state)
   }
 
+  options = system.TreeOptions { max_total_bytes: system.no_limit, mode: 0o666 }
   file_trees.save_tree_with(path, options, (edit tree) => {
-    tree.add_file(plan_file, add => add("{json.pretty(json.encode(plan))}\n"))
+    tree.add_file(plan_file, add => add(plan_text))
     tree.add_file(initial_state_file, add => add(initial_state))
   })
+}
+
+// A shell may be in the folder, so it can't be swapped for a finished one. Instead the plan gets
+// its name last, and until then there's no run.
+fn create_in(folder: io.Folder, plan_text: Str, initial_state: [u8]) {
+  claim before io.Folder.rename_new(_, from, _) {
+    io.Folder.stage(data: plan_text.bytes, at: from, durable: true) returned _
+      and io.Folder.stage(data: initial_state, at: initial_state_file, durable: true) returned _
+      and after io.Folder.stage returned _ { io.Folder.sync(path: "") returned _ }
+  }
+
+  // Of several inits, the first to lock the folder has it.
+  _lock = folder.lock(wait: 0s) catch io.Error { reason: :busy, .. } {
+    fail folder.error("", :exists)
+  }
+
+  undo_unfinished_init(folder)
+  if not folder.list_names().is_empty() { fail folder.error("", :exists) }
+
+  {
+    folder.stage(plan_draft, plan_text, at: plan_draft)
+    folder.sync()
+    folder.stage(initial_state_file, initial_state, at: initial_state_file)
+    folder.sync()
+    folder.rename_new(plan_draft, plan_file)
+  } catch e {
+    undo_unfinished_init(folder) catch _ {}  // If this fails too, the next init does it.
+    fail e
+  }
+}
+
+// The plan's draft comes first and goes last, since it shows that the state beside it is ours.
+fn undo_unfinished_init(folder: io.Folder) {
+  // Nothing is removed from a run, or from a folder that has any other file.
+  claim before io.Folder.remove(_, _, _) {
+    last io.Folder.list_names returned names
+      and names.has(plan_draft)
+      and every name in names { name == plan_draft or name == initial_state_file }
+  }
+
+  found = folder.list_names()
+  if found == [plan_draft] or found == [plan_draft, initial_state_file] {
+    folder.remove(initial_state_file)
+    folder.remove(plan_draft)
+  }
 }
 
 pub fn open_to_read(path: Path) -> RunFolder { with_plan(path, io.Folder.open_to_read(path)) }

@@ -19,3 +19,17 @@ for name in $names; do
   expect_text err 'it already exists'
   rm -r here
 done
+
+echo "of several inits that race for one folder, exactly one succeeds, with its own plan and state"
+for name in $(seq 8); do echo "$name" > "seed.$name"; done
+for folder in $(seq -f new.%g 10) $(seq -f empty.%g 10); do
+  case $folder in empty.*) mkdir "$folder";; esac
+  for name in $(seq 8); do
+    "$PROGRAM" init "$folder" "$name" --rounds 1 --state "seed.$name" 2> /dev/null && echo "$name" &
+  done > winners
+  wait
+  expect_exit 3 "$PROGRAM" state "$folder"
+  expect_output "$(cat winners)"
+  expect_exit 3 "$PROGRAM" record "$folder"
+  expect_text out "roster: $(cat winners) "
+done

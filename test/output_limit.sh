@@ -15,8 +15,10 @@ expect_exit 0 "$PROGRAM" run raised a --max-output 67108865 -- head -c 67108865 
 expect_output 'round 1: 1 of 1 agreed on 919909773459; a voted 919909773459'
 
 echo "a large state may double in each round, and no more"
-"$PROGRAM" init doubling a --rounds 3 --deadline 1m
-expect_exit 1 "$PROGRAM" run doubling a -- sh -c '
+mkdir doubling
+cd doubling
+"$PROGRAM" init . a --rounds 3 --deadline 1m
+expect_exit 1 "$PROGRAM" run . a -- sh -c '
   case $VOTE_ROUND in 1) n=67108864;; 2) n=134217728;; 3) n=268435457;; esac
   exec head -c $n /dev/zero'
 expect_output 'round 1: 1 of 1 agreed on 3b6a07d0d404; a voted 3b6a07d0d404
