@@ -1,12 +1,7 @@
 # Notes
 
 ## Open questions about the spec
-- **When is a vote late?** If a round were sealed as soon as two of three copies agreed, the slowest healthy copy would be late every time. So each round has a deadline, and a majority is sealed once everyone has voted or the deadline has passed.
-- **How long is a probation?** A number of rounds in a row, 3 unless `init` says otherwise, in which the copy posts the agreed output in time. A lapse starts the count again. No copy is excluded for good.
-- **Can a halted run go on?** No. The halt takes the place of the round's decision. To carry on, start a new run from the last agreed state.
-- **Is a copy faulty if its vote can't be read?** Yes, if that's still so at the deadline and the others have a majority without it. This may exclude a copy whose output was right. The alternative is to stop every wrapper, so that one bad file ends the run.
-- **Should a round's time run while no majority could vote?** It does. One wrapper starts the clock, even if it's on probation or its step is mistyped, and the run halts for good if the others come too late. The alternative is to start the clock only when a majority is running, so that a lost majority would wait and not halt.
-- **Should deleting the latest decision be noticed?** It isn't, since only a later round shows that it existed. The round is decided again from its votes, and may halt if they've been dated anew. The alternative is a second record of each seal, outside the round's folder.
+None.
 
 ## Rules that must always hold
 1. A round has at most one decision, and once anyone has been told of it, it never changes.
@@ -20,8 +15,12 @@
 9. No wrapper ever sees half of a new run, and of several `init`s that race for one folder, exactly one succeeds, with its own plan and state.
 
 ## Other rules that a user would notice
+- A vote is late unless it comes before its round's deadline. A majority is only sealed once everyone has voted or the deadline has passed.
+- A round's time runs even while no majority is up, because a lost majority has to halt and not wait. One wrapper starts the clock, even if it's on probation or its step is mistyped.
+- A probation is a number of rounds in a row, 3 unless `init` says otherwise, in which the copy posts the agreed output in time. A lapse starts the count again. No copy is excluded for good.
 - A copy on probation is waited for only while its wrapper is running. So a dead copy delays one round, and a hung or frozen one delays each round to its deadline.
 - A wrapper on probation may still open and seal rounds. Only its vote doesn't count.
+- A halted run can't go on, since the halt takes the place of the round's decision. To carry on, start a new run from the last agreed state.
 - A halted round excludes and returns nobody, since it doesn't show who was right.
 - The record gives a vote in an open round the words that it would have in a halted one. A copy that has posted nothing has no line. If the round has no deadline yet, no vote is late, and a damaged deadline is an error, as it is for `run`.
 - A copy votes once in a round, even if its wrapper is restarted. A restarted wrapper prints the earlier rounds again as it catches up.
@@ -32,8 +31,9 @@
 - A file's time lags the clock, usually by under 10 ms. A wrapper makes up for that just before it renames its vote into place. A vote can still be that late and count if it's placed by hand, or if the deadline passes between that check and the rename.
 - Copying, linking, touching or changing the mode of a vote before the seal dates it anew.
 - A folder, link or pipe in a vote's place isn't a vote. A NAME.failure of over 4,096 bytes, which no wrapper writes, is taken as unreadable.
-- A vote that's there but can't be read is waited for as a missing one is. If it would count, and there's no majority without it, the wrapper exits with 2 and leaves the round undecided. So does one that can't tell whether a vote is there.
+- A vote that's there but can't be read is waited for as a missing one is. If that's still so at the deadline, and the others have a majority without it, its copy is excluded, even if its output was right. If it would count, and there's no majority without it, the wrapper exits with 2 and leaves the round undecided. So does one that can't tell whether a vote is there.
 - A damaged decision, or one that's missing before a later round, is an error, and is never decided again. A damaged output is passed over while another backer's is intact, and the record flags it.
+- Deleting the latest decision isn't noticed, since only a later round shows that it existed. The round is decided again from its votes, and may halt if they've been dated anew.
 - A wrapper whose own output is lost, as to a full disk, keeps voting, and exits with 2 at the end. A closed pipe, as after `| head`, ends `run` or `record` with 141.
 - `init` needs a new or empty folder, in one that exists. An empty one gets the run itself, however it's named, even by a link. One that isn't empty, or that another `init` is filling, is refused with "it already exists" and left as it was.
 - An `init` that's killed while it fills a folder may leave .unfinished-vote-init there, with or without initial-state. That isn't a run, and the next `init` clears it away if the folder holds nothing else.

@@ -43,7 +43,7 @@ The first wrapper to reach a round sets its deadline, 5 s later by default. Roun
 
 Each of a round's files is written aside, synced, and renamed into place only if its name is free, so the first seal stands and a frozen wrapper blocks nobody. A vote's time is the ctime that the kernel gives its file. Wrappers wake each other through inotify.
 
-Steps may misbehave, and wrappers may die or freeze. But all run as one user on a local disk, and nothing stops that user from forging another copy's files.
+Steps may misbehave, and wrappers may die or freeze. But all run as one user on a local disk, and nothing stops that user from forging another copy's files. Nor is it noticed if that user deletes the latest decision: its round is decided again from its votes, and may end differently.
 
 ## What's proved, and what isn't
 
