@@ -43,6 +43,15 @@ pub fn create(path: Path, plan: Plan, initial_state: [u8]) {
 // A shell may be in the folder, so it can't be swapped for a finished one. Instead the plan gets
 // its name last, and until then there's no run.
 fn create_in(folder: io.Folder, plan_text: Str, initial_state: [u8]) {
+  claim never uses files except [
+    files.read,
+    io.Folder.lock,
+    undo_unfinished_init,
+    io.Folder.stage,
+    io.Folder.sync,
+    io.Folder.rename_new,
+  ]
+  claim before io.Folder.stage(at: written) { written != plan_file }
   claim before io.Folder.rename_new(_, from, _) {
     io.Folder.stage(data: plan_text.bytes, at: from, durable: true) returned _
       and io.Folder.stage(data: initial_state, at: initial_state_file, durable: true) returned _
@@ -72,6 +81,7 @@ fn create_in(folder: io.Folder, plan_text: Str, initial_state: [u8]) {
 // The plan's draft comes first and goes last, since it shows that the state beside it is ours.
 fn undo_unfinished_init(folder: io.Folder) {
   // Nothing is removed from a run, or from a folder that has any other file.
+  claim never uses files except [files.read, io.Folder.remove]
   claim before io.Folder.remove(_, _, _) {
     last io.Folder.list_names returned names
       and names.has(plan_draft)
