@@ -1,7 +1,7 @@
 # Notes
 
 ## Open questions about the spec
-None.
+- What should `late` do if its round is sealed before the deadline? That can happen to a copy on probation whose wrapper is restarted just as the others find it dead. Waiting on would make it lapse in the next round, against rule 10. So it posts right after the seal, where the vote can't count either.
 
 ## Rules that must always hold
 1. A round has at most one decision, and once anyone has been told of it, it never changes.
@@ -13,6 +13,9 @@ None.
 7. The record shows every vote, exclusion and return. It never shows a late vote, or one from a copy on probation, as if it counted.
 8. However much a step prints, its wrapper stops it at the limit, and a majority of sound copies carries on.
 9. No wrapper ever sees half of a new run, and of several `init`s that race for one folder, exactly one succeeds, with its own plan and state.
+10. A planned fault changes only what its own copy posts, in its own rounds. Otherwise a wrapper posts exactly what its step printed.
+11. The same votes give the same decisions, exclusions and returns, whether or not faults were planned.
+12. The report leaves out no lapse or played fault, and never says `outvoted` of a vote that is the agreed state.
 
 ## Other rules that a user would notice
 - A vote is late unless it comes before its round's deadline. A majority is only sealed once everyone has voted or the deadline has passed.
@@ -39,3 +42,11 @@ None.
 - An `init` that's killed while it fills a folder may leave .unfinished-vote-init there, with or without initial-state. That isn't a run, and the next `init` clears it away if the folder holds nothing else.
 - `init` syncs the folder's own name unless it's given as `.` or by a link. In those cases a power cut could take away a folder that was only just made, on a disk that doesn't save its name with its files.
 - Nothing is ever cleared out of a run's folder, so it grows by every copy's output in each round.
+- A file of faults may have CR LF endings, and spaces or tabs around a line, even before its `#`. A comment can't follow a fault. Rounds and bits are plain digits, and one that's over 2^63 - 1 is malformed.
+- Of two lines that give one copy a fault in the same round, the later in the file is refused, even if the faults are the same.
+- A step that's stopped at the deadline posts nothing, whatever fault was planned. `stuck` can post a state that's over `--max-output`, which only limits the step.
+- A `late` or `silent` copy is still running, so its round lasts until the deadline, even on probation. In round 1 that includes `--start-within`.
+- A `late` vote is saved as a draft beforehand, so that a large one takes no time from the next round. If its wrapper is killed meanwhile, and restarted in time, the step runs again.
+- A copy's line gets its `[planned: …]` mark whether or not the fault was played, and in an open round too.
+- The report goes by the decisions' ballots, so a vote's file that changes after the seal doesn't change it. A lapse on probation is listed like any other. A copy whose own fault wasn't played still had one planned, so it can't show that another's had `no effect`.
+- A damaged decision makes `report` print nothing but the error, since a return may be in it. A damaged deadline in the open round is an error after the report, as it is for `record`.
