@@ -7,6 +7,7 @@ import ./presence
 import ./progress { Phase, Progress }
 import ./record
 import ./run_folder { RunFolder }
+import ./schedule { Schedule }
 import ./step { Step }
 import ./wrapper
 
@@ -36,11 +37,12 @@ type Action =
   | state(folder: cli.File)   // print the latest agreed state
 
 data InitOptions {
-  rounds: Positive,             // how many rounds to play
-  state: cli.File?,             // the state before round 1, which is otherwise empty
-  probation: Positive = 3,      // how many rounds in a row an excluded copy has to match
-  deadline: Duration = 5s,      // how long a round stays open
+  rounds: Positive,  // how many rounds to play
+  state: cli.File?,  // the state before round 1, which is otherwise empty
+  probation: Positive = 3,  // how many rounds in a row an excluded copy has to match
+  deadline: Duration = 5s,  // how long a round stays open
   start_within: Duration = 1m,  // extra time in round 1, for starting the other wrappers
+  faults: cli.File?,  // plan faults, with lines such as "2 gamma flip 12" or "5-7 beta silent"
 }
   where deadline >= 1ms, "--deadline must be at least 1ms",
     start_within >= 0s, "--start-within can't be negative"
@@ -69,6 +71,12 @@ fn init(path: Path, roster: Roster, options: InitOptions) {
   }
 
   initial_state = if options.state is some(file) { io.read(file.path()) } else { List<u8>() }
+  faults: Schedule = if options.faults is some(file) {
+    schedule.parse(io.read(file.path()).utf8_lossy(), roster, options.rounds)
+  } else {
+    []
+  }
+
   new_plan = Plan {
     roster,
     initial_state: digest.of(initial_state),
@@ -76,6 +84,7 @@ fn init(path: Path, roster: Roster, options: InitOptions) {
     probation: options.probation,
     deadline: options.deadline,
     start_within: options.start_within,
+    faults,
   }
 
   run_folder.create(path, new_plan, initial_state)

@@ -1,4 +1,5 @@
-import server/scenarios { CommandResult, check_all_or_nothing, run_command, write_file }
+import json
+import server/scenarios { CommandResult, check_all_or_nothing, read_file, run_command, write_file }
 
 with scenarios
 
@@ -28,6 +29,36 @@ test "init refuses a bad plan" {
     expect run_command("init run --rounds 1 {arguments}").exit_code == 2
     expect run_command("state run").exit_code == 2
   })
+}
+
+test "init names the first bad line in a file of faults, and makes no run" {
+  with_tool(() => {
+    write_file("drill", "# c twice in round 6\n6-8 c late\n\n6 b crash\n4-6 c stuck\n10 a crash\n")
+    expect run_command("init run a b c --rounds 9 --faults drill") == CommandResult {
+      exit_code: 2,
+      stderr: "vote: --faults: line 5: that copy already has a fault in that round\n",
+    }
+
+    expect read_file("run/plan.json") is none
+  })
+}
+
+test "a file of faults has to be there, and only its comments may be other than UTF-8" {
+  with_tool(() => {
+    init_run = "init run a --rounds 1 --faults drill"
+    expect run_command(init_run).exit_code == 2
+    write_file("drill", concat(["#", [0xff], "\n1 a crash", [0xff]]))
+    expect run_command(init_run).stderr.contains("line 2")
+    write_file("drill", concat(["#", [0xff], "\n1 a crash"]))
+    expect run_command(init_run) == CommandResult {}
+  })
+}
+
+test "a plan from before faults could be planned has none" {
+  saved = `{"roster": ["a"], "initial_state": "`
+    + digest.of("")
+    + `", "rounds": 1, "probation": 3, "deadline_ms": 3000, "start_within_ms": 0}`
+  expect json.decode_saved<Plan>(saved).faults.is_empty()
 }
 
 test "a damaged plan or initial state is reported" {

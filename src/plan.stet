@@ -2,6 +2,7 @@
 import json { Json }
 import time
 import ./digest { Digest }
+import ./schedule { Fault, Schedule }
 
 // Linux allows 255 bytes in a file's name, and a copy's files add up to 8 to the copy's.
 const max_name_bytes = 247
@@ -30,6 +31,7 @@ pub data Plan {
   probation: Positive,              // how many rounds in a row an excluded copy has to match
   deadline: time.Milliseconds,      // how long a round stays open
   start_within: time.Milliseconds,  // extra time in round 1, for starting the other wrappers
+  faults: Schedule = [],
 } where deadline > 0s, start_within >= 0s
 
 pub Plan is Json {
@@ -40,6 +42,10 @@ pub Plan is Json {
 
 pub fn Plan.time_allowed(self, round: Int) -> Duration {
   if round == 1 { @start_within + @deadline } else { @deadline }
+}
+
+pub fn Plan.fault_for(self, name: Name, round: Int) -> Fault? {
+  schedule.fault_for(@faults, name, round)
 }
 
 test "a name can't reach outside its folder" {

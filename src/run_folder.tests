@@ -2,6 +2,7 @@ import system { FakeDisk }
 import tasks
 import unix
 import ./decision { Seat, decide }
+import ./schedule { Entry, Fault }
 
 with Fs, Disk, FileInfo, FileControl = FakeDisk.new(), Process = unix.FakeProcess.new()
 
@@ -34,6 +35,7 @@ test "a plan reads back as it was saved" (
   probation: plan.Positive,
   deadline_ms: plan.Positive,
   start_within_ms: Size,
+  fault: Fault,
 ) {
   saved = Plan {
     roster: ["c", "a", "b"],
@@ -42,6 +44,7 @@ test "a plan reads back as it was saved" (
     probation,
     deadline: Duration.from_ms(deadline_ms),
     start_within: Duration.from_ms(start_within_ms),
+    faults: [Entry { name: "a", first: 1, last: rounds, fault }],
   }
 
   create("run", saved, "0")

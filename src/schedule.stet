@@ -1,11 +1,14 @@
 // The faults that are planned for a run, and the file that they're read from.
 import error
+import json { Json }
 import sorted { SortedMap }
 import ./plan { Name, Positive }
 
 pub type Bit = Int where it >= 0
 
 pub type Fault = flip(Bit) | stuck | crash | late | silent
+
+pub Fault is Json
 
 pub Fault is Shown {
   fn text(self) -> Text {
