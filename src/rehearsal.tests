@@ -44,12 +44,18 @@ pub fn with_run(copies: Str, rounds: Int, scene: fn()) {
   with_init("{copies} --rounds {rounds} --probation 2 --deadline 2s --start-within 3s", scene)
 }
 
-// Creates a run with the initial state 0, and these arguments to `init`.
-pub fn with_init(arguments: Str, scene: fn()) {
+// Creates such a run of a, b and c, with these lines as its planned faults.
+pub fn with_faults(faults: Str, rounds: Int, scene: fn()) {
+  options = "--rounds {rounds} --probation 2 --deadline 2s --start-within 3s"
+  with_init("a b c {options} --faults drill", scene, drill: faults)
+}
+
+// Creates a run with the initial state 0, and these arguments to `init`, which may name `drill`.
+pub fn with_init(arguments: Str, scene: fn(), drill: Str = "") {
   scenarios.run(
     main.main,
     autostart: false,
-    files: [("seed", "0")],
+    files: [("seed", "0"), ("drill", drill)],
     other_programs: _ => calculate() catch _ { 1 },
     () => {
       expect run_command("init run {arguments} --state seed") == CommandResult {}

@@ -7,6 +7,7 @@ import tasks
 import ./ballots { Member }
 import ./decision { Seat, decide, has_known_vote, is_due }
 import ./digest
+import ./injection
 import ./plan { Name, Positive }
 import ./presence { CopyLock }
 import ./progress { Agreed, Phase, Progress }
@@ -75,16 +76,18 @@ fn Wrapper.play(self, round: Positive, latest: Progress) {
       and time_left == closes - now
   }
 
-  // A copy that has voted gets no second try, and what's posted is exactly what its step printed.
+  // A copy that has voted gets no second try. Unless a fault is planned for it in this round,
+  // what's posted is exactly what its step printed.
+  spec fault = @run.plan.fault_for(@lock.name, round)
   claim before Step.run(_, _, _, _, _) { RunFolder.posting(_, round, @lock.name) returned none }
   claim before RunFolder.post_output(_, _, posted_in, posted) {
     posted_in == round
       and last Step.run(round: round) returned :output(printed)
-      and posted == printed
+      and (fault is not none or posted == printed)
   }
 
   // Whatever a step comes to in time is posted.
-  claim if succeeds {
+  claim if succeeds and fault is none {
     after Step.run returned attempt {
       match attempt {
         :output(_) => RunFolder.post_output returned _
@@ -117,7 +120,10 @@ fn Wrapper.vote(self, round: Positive, agreed: Agreed, deadline: Moment) {
   }
 
   state = @run.load(agreed)
-  match @step.run(@lock.name, round, state, deadline - Clock.now()) {
+  attempt = @step.run(@lock.name, round, state, deadline - Clock.now())
+  fault = @run.plan.fault_for(@lock.name, round)
+  to_post = injection.apply(fault, attempt, state) else return
+  match to_post {
     :output(output) => @run.post_output(@lock, round, output, deadline)
     :failure(why) => @run.post_failure(@lock, round, why, deadline)
     :out_of_time => {}
