@@ -1,5 +1,5 @@
 import server/scenarios { read_file, wait, write_file }
-import ./rehearsal { agreed_state, all_exit_with, start_copy, with_faults }
+import ./rehearsal { agreed_state, all_exit_with, deadline_of, start_copy, wait_until, with_faults }
 
 test "bits are counted from the first byte's lowest" {
   (bit, expected) = each((0, [1, 255]), (7, [128, 255]), (8, [0, 254]), (15, [0, 127]))
@@ -32,6 +32,7 @@ test "a fault changes what its copy posts in its rounds, on probation too, and n
     ("flip 24", some("its output has no bit 24\n"), some("0122")),
     ("stuck", some("01"), some("012")),
     ("crash", some("a planned crash\n"), some("a planned crash\n")),
+    ("late", some("012"), some("0123")),
     ("silent", none, none),
   )
   with_faults("2-3 c {fault}", 4, () => {
@@ -56,11 +57,42 @@ test "a restarted wrapper applies its fault" with scenarios {
   })
 }
 
-test "a silent copy's wrapper still opens and seals its round" with scenarios {
-  with_faults("1 c silent", 1, () => {
+test "a late or silent copy's wrapper still opens and seals its round" with scenarios {
+  with_faults("1 c {each("late", "silent")}", 1, () => {
     c = start_copy("c")
     wait(1s)
     for name in ["a", "b"] { write_file("run/round-000001/{name}.output", "01") }
     expect all_exit_with(0, [c]) and agreed_state() == "01"
+  })
+}
+
+test "a late output or failure is posted just after the deadline, and can't save the round"
+    with scenarios {
+  (behavior, vote) = each(("ok", "01"), ("crash", "it exited with 7\n"), ("4950", "01"))
+  with_faults("1 c late", 1, () => {
+    copies = [start_copy("c", behavior), start_copy("a")]
+    wait(1s)
+    wait_until(deadline_of(1) - 1ms)
+    expect posted(1, "c") is none
+    wait(50ms)
+    expect posted(1, "c") == vote
+    expect all_exit_with(1, copies) and copies[0].stdout().contains("c cast no vote in time")
+  })
+}
+
+test "a late vote, even a huge one, takes no time from its copy's next round" with scenarios {
+  with_faults("1 c late", 2, () => {
+    c = start_copy("c", "{each("ok", "babble")} 1850")
+    expect all_exit_with(0, [start_copy("a"), start_copy("b"), c])
+    expect c.stdout().ends_with("1 round to serve\n")
+  })
+}
+
+test "a late copy doesn't wait out a round that was sealed early" with scenarios {
+  with_faults("1 c late", 2, () => {
+    copies = [start_copy("c"), start_copy("a"), start_copy("b")]
+    wait(1s)
+    write_file("run/round-000001/c.failure", "by hand")
+    expect all_exit_with(0, copies) and copies[0].stdout().ends_with("1 round to serve\n")
   })
 }

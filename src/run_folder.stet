@@ -23,6 +23,9 @@ const initial_state_file = "initial-state"
 // A wrapper's reason is one short line. It goes into the decision, which everyone has to read.
 const max_failure_bytes = 4096
 
+// How often a wrapper that's holding its vote back looks for a seal, or a clock that has been set.
+const hold_interval = 10ms
+
 pub type RunFolder { path: Path, folder: io.Folder, pub readonly plan: Plan }
 
 // The run appears whole or not at all, in a new folder or an empty one.
@@ -129,11 +132,13 @@ fn RunFolder.publish(
   file: Str,
   contents: [u8],
   deadline: Moment? = none,
+  is_held: Bool = false,
 ) {
   claim never uses files except [
     io.Folder.remove,
     io.Folder.stage,
     RunFolder.date_if_late,
+    RunFolder.hold_draft,
     io.Folder.rename_new,
     io.Folder.sync,
   ]
@@ -153,7 +158,9 @@ fn RunFolder.publish(
   draft = lock.draft_file()
   @folder.remove(draft, durable: false)  // A kill may have left one.
   @folder.stage(draft, contents, at: draft)
-  if deadline is some(closes) { @date_if_late(lock, closes) }
+  if deadline is some(closes) {
+    if is_held { @hold_draft(lock, round, closes) } else { _ = @date_if_late(lock, closes) }
+  }
 
   // A durable rename would begin by syncing the draft again, and the deadline could pass meanwhile.
   @folder.rename_new(draft, file, durable: false) catch io.Error { reason: :exists, .. } {
@@ -164,17 +171,32 @@ fn RunFolder.publish(
   @folder.sync(presence.locks_folder)  // Or a power cut could leave the draft as a second name.
 }
 
+// Waits until the saved draft is too late to count. Saving it after the deadline, or waiting on
+// after an early seal, would take time from the copy's next round.
+fn RunFolder.hold_draft(self, lock: CopyLock, round: Int, deadline: Moment) {
+  claim never uses files except [files.read, RunFolder.date_if_late]
+
+  loop {
+    is_sealed = @is_sealed(round)
+    if @date_if_late(lock, deadline) or is_sealed { return }
+    _ = tasks.sleep(min(deadline - Clock.now(), hold_interval))
+  }
+}
+
 // A file's ctime lags the clock by some milliseconds, so a vote that's just late would seem timely.
-fn RunFolder.date_if_late(self, lock: CopyLock, deadline: Moment) {
+// Returns false if the deadline hasn't come.
+fn RunFolder.date_if_late(self, lock: CopyLock, deadline: Moment) -> Bool {
   claim never uses files except [files.read, file_details.set_metadata]
   claim before file_details.set_metadata(path: touched) { touched == lock.draft_file() }
 
   draft = lock.draft_file()
-  while Clock.now() >= deadline
-      and file_details.metadata_of(@folder.open(draft)).changed.moment() < deadline {
+  while Clock.now() >= deadline {
+    if file_details.metadata_of(@folder.open(draft)).changed.moment() >= deadline { return true }
     _ = tasks.sleep(1ms)
     file_details.set_metadata(@folder, draft, modified: system.FileTime.of(deadline))
   }
+
+  false
 }
 
 // Returns the round's deadline, which is set by the first wrapper to get here.
@@ -199,7 +221,15 @@ fn RunFolder.read_deadline(self, round: Int) -> Moment {
   json.decode<Moment>(saved) catch e { fail damaged(@folder, file, "{e}") }
 }
 
-pub fn RunFolder.post_output(self, lock: CopyLock, round: Int, output: [u8], deadline: Moment) {
+// A vote that `is_held` is kept back until it can't count.
+pub fn RunFolder.post_output(
+  self,
+  lock: CopyLock,
+  round: Int,
+  output: [u8],
+  deadline: Moment,
+  is_held: Bool = false,
+) {
   claim if succeeds {
     RunFolder.publish(
       round: round,
@@ -208,11 +238,18 @@ pub fn RunFolder.post_output(self, lock: CopyLock, round: Int, output: [u8], dea
     ) returned _
   }
 
-  @publish(lock, round, output_file(round, lock.name), output, deadline)
+  @publish(lock, round, output_file(round, lock.name), output, deadline, is_held)
 }
 
-pub fn RunFolder.post_failure(self, lock: CopyLock, round: Int, why: Str, deadline: Moment) {
-  @publish(lock, round, failure_file(round, lock.name), "{why}\n", deadline)
+pub fn RunFolder.post_failure(
+  self,
+  lock: CopyLock,
+  round: Int,
+  why: Str,
+  deadline: Moment,
+  is_held: Bool = false,
+) {
+  @publish(lock, round, failure_file(round, lock.name), "{why}\n", deadline, is_held)
 }
 
 // A vote that can't be read is dated like any other, so that one bad file needn't stop the run.

@@ -123,9 +123,10 @@ fn Wrapper.vote(self, round: Positive, agreed: Agreed, deadline: Moment) {
   attempt = @step.run(@lock.name, round, state, deadline - Clock.now())
   fault = @run.plan.fault_for(@lock.name, round)
   to_post = injection.apply(fault, attempt, state) else return
+  is_held = fault is some(:late)
   match to_post {
-    :output(output) => @run.post_output(@lock, round, output, deadline)
-    :failure(why) => @run.post_failure(@lock, round, why, deadline)
+    :output(output) => @run.post_output(@lock, round, output, deadline, is_held)
+    :failure(why) => @run.post_failure(@lock, round, why, deadline, is_held)
     :out_of_time => {}
   }
 }
