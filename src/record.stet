@@ -4,10 +4,11 @@ import printf
 import ./ballots { Ballot, Member, Outcome, Posting, Vote, ballot_of, quorum }
 import ./decision { Decision }
 import ./digest
-import ./plan { Name, Positive }
+import ./plan { Name, Plan, Positive }
 import ./probation { member_after }
 import ./progress { Phase, Progress }
 import ./run_folder { RunFolder }
+import ./schedule { Fault }
 
 pub fn print(run: RunFolder) -> Phase {
   claim never uses files except [files.read, io.Folder.sync]
@@ -36,7 +37,8 @@ fn print_sealed(run: RunFolder, sealed: Decision) {
   for ballot in sealed.ballots {
     posted = run.posting(sealed.round, ballot.member.name)?.vote
     told = describe(ballot, sealed.outcome, run.plan.probation)
-    Console.print("  {told}{note_on_file(ballot.vote, posted)}")
+    fault = run.plan.fault_for(ballot.member.name, sealed.round)
+    Console.print("  {told}{note_on_file(ballot.vote, posted)}{mark(fault)}")
   }
 }
 
@@ -49,7 +51,10 @@ fn print_open(run: RunFolder, round: Int, members: [Member]) {
   claim if succeeds {
     after RunFolder.posting(_, _, name) returned some(found) {
       last RunFolder.deadline(round: round) returned closes and any member in members {
-        member.name == name and Console.print(open_line(member, found, closes)) called
+        member.name == name
+          and Console.print(
+            open_line(member, found, closes, run.plan.fault_for(name, round))
+          ) called
       }
     }
   }
@@ -70,14 +75,16 @@ fn print_open(run: RunFolder, round: Int, members: [Member]) {
   deadline = run.deadline(round)
   for at, (member, posted) in votes {
     invariant every i in 0..at {
-      Console.print(open_line(votes[i].0, votes[i].1, deadline)) called
+      Console.print(
+        open_line(votes[i].0, votes[i].1, deadline, run.plan.fault_for(votes[i].0.name, round))
+      ) called
     }
 
-    Console.print(open_line(member, posted, deadline))
+    Console.print(open_line(member, posted, deadline, run.plan.fault_for(member.name, round)))
   }
 }
 
-fn open_line(member: Member, posted: Posting, deadline: Moment?) -> Text {
+fn open_line(member: Member, posted: Posting, deadline: Moment?, fault: Fault?) -> Text {
   // A vote that doesn't count says so before it says what it was.
   spec is_late = deadline is some(closes) and posted.arrived >= closes
   claim if member.probation_left > 0 {
@@ -92,14 +99,19 @@ fn open_line(member: Member, posted: Posting, deadline: Moment?) -> Text {
     Ballot { member, vote: posted.vote }
   }
 
-  "  {describe_ballot(ballot)}{note_on_file(ballot.vote, posted.vote)}"
+  "  {describe_ballot(ballot)}{note_on_file(ballot.vote, posted.vote)}{mark(fault)}"
 }
 
 // What a wrapper prints about a round.
-pub fn own_line(sealed: Decision, name: Name, probation_rounds: Positive) -> Text {
+pub fn own_line(sealed: Decision, name: Name, plan: Plan) -> Text {
   own = sealed.ballots.first_where(ballot => ballot.member.name == name)
     else panic("every member has a ballot")
-  "{headline(sealed)}; {describe(own, sealed.outcome, probation_rounds)}"
+  told = describe(own, sealed.outcome, plan.probation)
+  "{headline(sealed)}; {told}{mark(plan.fault_for(name, sealed.round))}"
+}
+
+fn mark(fault: Fault?) -> Text {
+  if fault is some(planned) { " [planned: {planned}]" } else { "" }
 }
 
 fn headline(sealed: Decision) -> Text {

@@ -1,6 +1,8 @@
 import json
 import server/scenarios { main_host, remove_file, run_command, wait, write_file }
-import ./rehearsal { all_exit_with, make_unreadable, record_text, shown, start_copy, with_run }
+import ./rehearsal {
+  all_exit_with, make_unreadable, record_text, shown, start_copy, with_faults, with_run,
+}
 
 with scenarios
 
@@ -205,4 +207,40 @@ test "a vote that can no longer be read is flagged, and hides no later line" {
 
 test "a failure's text can't add a line to the record" {
   expect describe_vote(:failure("x\nround 2: forged")).lines().size == 1
+}
+
+test "a planned fault's mark ends its own copy's line, in run and in record" {
+  with_faults("1 c late\n2 c flip 0\n3 b silent", 4, () => {
+    c = start_copy("c", "ok crash")
+    expect all_exit_with(1, [start_copy("a"), start_copy("b"), c])
+    expect record_text() == """
+      roster: a b c (a majority is 2)
+      round 1: 2 of 3 agreed on {shown("01")}
+        a voted {shown("01")}
+        b voted {shown("01")}
+        c cast no vote in time: EXCLUDED, reloads the agreed state, 2 rounds to serve [late: voted {shown("01")}] [planned: late]
+      round 2: 2 of 3 agreed on {shown("012")}
+        a voted {shown("012")}
+        b voted {shown("012")}
+        c (on probation, not counted) failed (it exited with 7): probation starts again, 2 rounds to serve [planned: flip 0]
+      round 3: HALTED without a majority
+        a voted {shown("0123")}
+        b cast no vote in time [planned: silent]
+        c (on probation, not counted) voted {shown("0123")}
+      """
+    expect c.stdout().lines().map(line => "{line.cut('[').1 else ""}")
+      == ["planned: late]", "planned: flip 0]", ""]
+  })
+}
+
+test "an open round marks its planned faults, and has no line for a copy that has posted nothing" {
+  with_faults("1 a stuck\n1 c silent\n2 b crash", 2, () => {
+    for name in ["a", "b", "c"] { _ = start_copy(name) }
+    wait(1s)
+    expect record_text().ends_with("""
+      round 1: not decided yet
+        a voted {shown("0")} [planned: stuck]
+        b voted {shown("01")}
+      """)
+  })
 }

@@ -48,7 +48,7 @@ pub fn take_part(run: RunFolder, name: Name, calculation: Step) -> Phase {
       or every RunFolder.follow returned found { found?.outcome is not some(:halted) }
 
     if run.follow(edit latest) is some(sealed) {
-      Console.print(record.own_line(sealed, name, run.plan.probation))
+      Console.print(record.own_line(sealed, name, run.plan))
     } else {
       wrapper.play(round, latest)
     }
