@@ -6,6 +6,7 @@ import ./plan { Name, Plan, Positive, Roster }
 import ./presence
 import ./progress { Phase, Progress }
 import ./record
+import ./report
 import ./run_folder { RunFolder }
 import ./schedule { Schedule }
 import ./step { Step }
@@ -34,6 +35,7 @@ type Action =
   // take part as one copy. Put -- before the step, which reads a state and prints the next
   | run(folder: cli.File, name: Name, step: cli.Setting, arguments: List<Text>, RunOptions)
   | record(folder: cli.File)  // print every vote, exclusion and return
+  | report(folder: cli.File)  // print what came of each fault, planned or not
   | state(folder: cli.File)   // print the latest agreed state
 
 data InitOptions {
@@ -98,7 +100,7 @@ fn print_state(run: RunFolder) -> Phase {
 }
 
 // Only a complete run exits with 0, so a script can't take an earlier state for the final one.
-fn report(phase: Phase) -> u8 {
+fn conclude(phase: Phase) -> u8 {
   claim if succeeds { (result == 0) == (phase is :complete) }
 
   if Stdout.flush() is :failed(reason) { fail io.Error { path: "standard output", reason } }
@@ -128,10 +130,11 @@ fn perform(action: Action) -> u8 {
         max_output_bytes: options.max_output,
       }
 
-      report(wrapper.take_part(run_folder.open_to_edit(folder.path()), name, calculation))
+      conclude(wrapper.take_part(run_folder.open_to_edit(folder.path()), name, calculation))
     }
-    :record(folder) => report(record.print(run_folder.open_to_read(folder.path())))
-    :state(folder) => report(print_state(run_folder.open_to_read(folder.path())))
+    :record(folder) => conclude(record.print(run_folder.open_to_read(folder.path())))
+    :report(folder) => conclude(report.print(run_folder.open_to_read(folder.path())))
+    :state(folder) => conclude(print_state(run_folder.open_to_read(folder.path())))
   }
 }
 

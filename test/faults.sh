@@ -109,6 +109,6 @@ echo "output that's lost is an error, however the run stands"
 for run in complete open; do "$PROGRAM" init $run c --rounds 1 --state ../seed; done
 expect_exit 0 "$PROGRAM" run complete c cat
 for command in 'run complete c cat' 'run late c cat' 'record complete' 'record late' 'record open' \
-  'state complete' 'state open'; do
+  'report complete' 'report late' 'report open' 'state complete' 'state open'; do
   expect_exit 2 sh -c '"$PROGRAM" $0 > /dev/full' "$command"
 done
