@@ -9,8 +9,34 @@ pub type Cause = played(Fault) | dissent | failure | absence
 pub type Verdict = run_halted | outvoted | no_effect | got_through
 pub data Finding { round: Positive, name: Name, cause: Cause, verdict: Verdict }
 
+// A lapse or a played fault, written apart from the code that finds them.
+spec fn is_notable(ballot: Ballot, sealed: Decision, plan: Plan) -> Bool {
+  some(:output(own)) = ballot.vote else return true
+  plan.fault_for(ballot.member.name, sealed.round) is some(:flip(_) | :stuck)
+    or (sealed.outcome is :agreed(state) and own != state)
+}
+
 // Each played fault and each other lapse, in roster order.
 pub fn findings_in(sealed: Decision, plan: Plan) -> List<Finding> {
+  // No lapse or played fault is left out.
+  claim every ballot in sealed.ballots {
+    if is_notable(ballot, sealed, plan) {
+      any found in result {
+        found.round == sealed.round and found.name == ballot.member.name
+      }
+    }
+  }
+
+  // Nothing else is listed, and a vote is called outvoted exactly if another state was agreed.
+  claim every found in result {
+    any ballot in sealed.ballots {
+      ballot.member.name == found.name
+        and is_notable(ballot, sealed, plan)
+        and (found.verdict is :outvoted)
+          == (sealed.outcome is :agreed(state) and ballot.vote != Vote.output(state))
+    }
+  }
+
   sealed.ballots.filter_map(ballot => finding_on(ballot, sealed, plan))
 }
 
@@ -38,6 +64,13 @@ fn was_played(fault: Fault, vote: Vote?) -> Bool {
 }
 
 fn verdict_on(ballot: Ballot, sealed: Decision, plan: Plan) -> Verdict {
+  // A faulty state that was agreed is never passed off as harmless.
+  claim if result is :no_effect {
+    any other in sealed.ballots {
+      other.vote == ballot.vote and plan.fault_for(other.member.name, sealed.round) is none
+    }
+  }
+
   :agreed(state) = sealed.outcome else return :run_halted
   if not ballot.matches(state) { return :outvoted }
 

@@ -70,6 +70,11 @@ fn init(path: Path, roster: Roster, options: InitOptions) {
       and saved.probation == options.probation
       and saved.deadline == options.deadline
       and saved.start_within == options.start_within
+      and if options.faults is none {
+        saved.faults.is_empty()
+      } else {
+        schedule.parse(roster: roster, rounds: options.rounds) returned saved.faults
+      }
   }
 
   initial_state = if options.state is some(file) { io.read(file.path()) } else { List<u8>() }

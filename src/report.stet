@@ -12,12 +12,30 @@ data Score { backed: Int = 0, excluded: Int = 0, returns: List<Positive> = [] }
 
 type Report { decided: Int = 0, found: List<Finding> = [], scores: Map<Text, Score> }
 
+spec fn has_every_finding(report: Report, plan: Plan) -> Bool {
+  every RunFolder.follow returned told {
+    if told is some(sealed) {
+      every finding in findings_in(sealed, plan) { report.found.has(finding) }
+    }
+  }
+}
+
 pub fn print(run: RunFolder) -> Phase {
   claim never uses files except [files.read, io.Folder.sync]
 
+  // Every finding in every decision that's read is printed.
+  claim if succeeds {
+    last Report.print(printed, _) returned _ and has_every_finding(printed, run.plan)
+  }
+
   // Nothing is printed until every decision has been read, since a later one may hold a return.
   var latest = Progress(run.plan), report = Report(run.plan.roster)
-  while run.follow(edit latest) is some(sealed) { report.add(sealed, run.plan) }
+  while run.follow(edit latest) is some(sealed) {
+    invariant has_every_finding(report, run.plan)
+
+    report.add(sealed, run.plan)
+  }
+
   report.print(run.plan)
 
   // A damaged deadline stops the run, so it's an error here as it is for `record`.
@@ -30,6 +48,8 @@ fn Report.new(roster: [Name]) -> Report {
 }
 
 fn Report.add(edit self, sealed: Decision, plan: Plan) {
+  claim @found == old @found + findings_in(sealed, plan)
+
   @decided += 1
   @found.append(findings_in(sealed, plan))
   for ballot in sealed.ballots {
@@ -53,6 +73,8 @@ fn Score.return_after(self, round: Int) -> Positive? {
 }
 
 fn Report.print(self, plan: Plan) {
+  claim every finding in @found { Console.print(@line_for(finding)) called }
+
   for finding in @found { Console.print(@line_for(finding)) }
   for name, score in @scores {
     Console.print("{name}: backed {score.backed} of {@decided}, excluded {score.excluded}")

@@ -35,7 +35,32 @@ fn Entry.is_before(self, name: Name, round: Int) -> Bool {
   @name < name or (@name == name and @last < round)
 }
 
+// Neighbors are in order, so any two of the first `count` entries are.
+proof fn all_in_order(entries: Schedule, count: Int) {
+  require 0 <= count <= entries.size
+
+  claim every later in 0..count {
+    every i in 0..later {
+      entries[i].is_before(entries[later].name, entries[later].first)
+    }
+  }
+
+  if count > 0 { all_in_order(entries, count - 1) }
+}
+
+spec fn covers(entry: Entry, name: Name, round: Int) -> Bool {
+  entry.name == name and entry.first <= round <= entry.last
+}
+
 pub fn fault_for(entries: Schedule, name: Name, round: Int) -> Fault? {
+  // A copy has a fault in just the rounds that one of its own entries covers.
+  claim every entry in entries {
+    if covers(entry, name, round) { result == entry.fault }
+  }
+
+  claim result is none or any entry in entries { covers(entry, name, round) }
+
+  proof all_in_order(entries, entries.size)
   next = try entries.get(entries.partition_point(entry => entry.is_before(name, round)))
   if next.name == name and next.first <= round { next.fault } else { none }
 }

@@ -86,11 +86,32 @@ fn Wrapper.play(self, round: Positive, latest: Progress) {
       and (fault is not none or posted == printed)
   }
 
-  // Whatever a step comes to in time is posted.
-  claim if succeeds and fault is none {
+  // The only fault that's applied is this copy's for this round, and what's posted is its result.
+  claim before injection.apply(applied, attempt, state) {
+    applied == fault and last Step.run(round: round, state: state) returned attempt
+  }
+
+  claim before RunFolder.post_output(_, _, _, posted, _, is_held) {
+    is_held == (fault is some(:late))
+      and last injection.apply returned some(:output(made))
+      and posted == made
+  }
+
+  claim before RunFolder.post_failure(_, _, posted_in, why, _, is_held) {
+    posted_in == round
+      and is_held == (fault is some(:late))
+      and last injection.apply returned some(:failure(made))
+      and why == made
+  }
+
+  claim before RunFolder.hold_draft(_, _, _, _) { fault is some(:late) }
+
+  // Whatever a step comes to in time is posted, unless silence is planned.
+  claim if succeeds and fault is not some(:silent) {
     after Step.run returned attempt {
       match attempt {
         :output(_) => RunFolder.post_output returned _
+          or (fault is some(:crash | :flip(_)) and RunFolder.post_failure returned _)
         :failure(_) => RunFolder.post_failure(round: round) returned _
         :out_of_time => true
       }
@@ -117,6 +138,13 @@ fn Wrapper.vote(self, round: Positive, agreed: Agreed, deadline: Moment) {
       (last Clock.now returned now and now < deadline)
         or (last file_details.metadata_of returned details and details.changed.moment() >= deadline)
     }
+  }
+
+  // A planned late vote only appears once it's dated too late, or the round has been sealed.
+  claim before io.Folder.rename_new(_, _, _) {
+    @run.plan.fault_for(@lock.name, round) is not some(:late)
+      or RunFolder.is_sealed(_, round) returned true
+      or (last file_details.metadata_of returned details and details.changed.moment() >= deadline)
   }
 
   state = @run.load(agreed)
