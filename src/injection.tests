@@ -96,3 +96,16 @@ test "a late copy doesn't wait out a round that was sealed early" with scenarios
     expect all_exit_with(0, copies) and copies[0].stdout().ends_with("1 round to serve\n")
   })
 }
+
+test "a late vote stays late if its wrapper is killed or frozen while it waits" with scenarios {
+  with_faults("1 c late", 1, () => {
+    var c = start_copy("c")
+    a = start_copy("a")
+    is_killed = each(true, false)
+    wait(1s)
+    c.signal(if is_killed { :kill } else { :stop })
+    wait(1s)
+    if is_killed { c = start_copy("c") } else { c.signal(:cont) }
+    expect all_exit_with(1, [a, c]) and posted(1, "c") == "01"
+  })
+}
