@@ -37,7 +37,7 @@
 - A vote that's there but can't be read is waited for as a missing one is. If that's still so at the deadline, and the others have a majority without it, its copy is excluded, even if its output was right. If it would count, and there's no majority without it, the wrapper exits with 2 and leaves the round undecided. So does one that can't tell whether a vote is there.
 - A damaged decision, or one that's missing before a later round, is an error, and is never decided again. A damaged output is passed over while another backer's is intact, and the record flags it.
 - Deleting the latest decision isn't noticed, since only a later round shows that it existed. The round is decided again from its votes, and may halt if they've been dated anew.
-- A wrapper whose own output is lost, as to a full disk, keeps voting, and exits with 2 at the end. A closed pipe, as after `| head`, ends `run` or `record` with 141.
+- A wrapper whose own output is lost, as to a full disk, keeps voting, and exits with 2 at the end. A closed pipe, as after `| head`, ends `run`, `record` or `report` with 141.
 - `init` needs a new or empty folder, in one that exists. An empty one gets the run itself, however it's named, even by a link. One that isn't empty, or that another `init` is filling, is refused with "it already exists" and left as it was.
 - An `init` that's killed while it fills a folder may leave .unfinished-vote-init there, with or without initial-state. That isn't a run, and the next `init` clears it away if the folder holds nothing else.
 - `init` syncs the folder's own name unless it's given as `.` or by a link. In those cases a power cut could take away a folder that was only just made, on a disk that doesn't save its name with its files.

@@ -23,7 +23,52 @@ A bit of gamma's output flips in round 2, so it prints:
 
 `./vote record demo` then prints every copy's votes, exclusions and returns, and `./vote state demo` prints the latest agreed state. Both also work during a run, and the record marks a vote that's late or on probation even while its round is open. With a slower step, try `kill -STOP` or `kill -KILL` on a wrapper, and then continue or restart it.
 
-`run`, `record` and `state` exit with 0 if the run is complete, 1 if it has halted, 2 for an error, and 3 if it's still undecided. `init` takes a new folder or an empty one, such as `.`, and `./vote init --help` lists its options.
+`run`, `record`, `report` and `state` exit with 0 if the run is complete, 1 if it has halted, 2 for an error, and 3 if it's still undecided. `init` takes a new folder or an empty one, such as `.`, and `./vote init --help` lists its options.
+
+## A planned rehearsal
+
+To make a rehearsal repeatable, plan its faults. This one also has an upset that the plan doesn't know of.
+
+    printf '2 gamma flip 12\n5-7 beta silent\n' > faults
+    ./vote init drill alpha beta gamma --rounds 10 --probation 2 --deadline 1s --state seed --faults faults
+    ./vote run drill alpha -- ../examples/attitude.sh > /dev/null &
+    ./vote run drill beta -- ../examples/attitude.sh > /dev/null &
+    UPSET_ROUND=10 ./vote run drill gamma -- ../examples/attitude.sh > /dev/null
+    ./vote report drill
+
+The report is:
+
+    round 2: gamma flip 12: outvoted, returned in round 4
+    round 5: beta silent: outvoted, returned in round 9
+    round 6: beta silent: outvoted, returned in round 9
+    round 7: beta silent: outvoted, returned in round 9
+    round 10: gamma UNPLANNED dissent: outvoted, still out
+    alpha: backed 10 of 10, excluded 0
+    beta: backed 5 of 10, excluded 1
+    gamma: backed 6 of 10, excluded 2
+    played 4 of 4 planned faults
+
+Each line of the file has a round or an inclusive range, a copy and a fault, separated by spaces or tabs. Lines come in any order, and blank ones and those that begin with `#` are skipped. `init` names the first line that's malformed, has a copy or a round that isn't in the run, runs backward, or gives a copy a second fault in a round, and then makes no run. It allows faults that defeat the majority. They're saved in the run, so editing the file later changes nothing.
+
+The step runs as usual, and then its wrapper applies the fault, even if it was restarted or is on probation:
+
+| Fault | What the wrapper posts | It was played if the ballot has |
+|-|-|-|
+| `flip N` | the output with bit N inverted, or a failure if there's no such bit. Bit 0 is the first byte's lowest, and bit 8 the second's | an output |
+| `stuck` | the state that the step was given | an output |
+| `crash` | the failure "a planned crash" | that failure |
+| `late` | its vote, just after the deadline | no vote in time |
+| `silent` | nothing | no vote in time |
+
+A step's own failure is posted as usual, except that `late` delays it and `silent` withholds it. In `run` and `record`, the copy's line for that round ends with a mark such as `[planned: flip 12]`.
+
+`report` covers the decided rounds, changes nothing, and works during a run. It lists each played fault, and each other lapse as an `UNPLANNED` dissent, failure or absence. An unreadable vote is a failure, and nobody dissents in a halted round. The verdict is the first of these that applies:
+- `run halted`, in a halted round.
+- `outvoted`, with the copy's next return, if its vote isn't the agreed state.
+- `no effect`, if a copy with no fault planned in that round cast the same vote in time, on probation or not.
+- `GOT THROUGH`.
+
+A copy has backed the rounds whose majority included its vote. The total of planned faults is for the whole run, with one for each round of a range.
 
 ## The step
 
@@ -55,20 +100,26 @@ Proved, given the votes and times that a wrapper has read:
 - No decision is accepted after a halt, out of order, or for a different roster or standing. A wrapper that has read a halt plays no more rounds.
 - In the record of an open round, the line for a vote on probation says first that it's not counted, and the line for any other late vote says first that none was cast in time.
 - By the probation rule, a copy counts exactly when it hasn't lapsed in the last `--probation` rounds. Each agreed round applies that rule to every copy, and a halted round changes nobody's standing.
+- These rules for outcomes, exclusions and returns go by the votes alone, so they're the same whether or not faults were planned.
+- A copy has a fault in just the rounds that the saved plan gives it. Reading the file of faults, and refusing a bad one, are only tested.
+- `flip` inverts that one bit of an output, or fails if there's none. `stuck` gives the step's state, `crash` the planned failure and `silent` nothing. No other fault changes a step's own failure.
+- A round's findings for the report are exactly its lapses and played faults. A vote is found to be outvoted exactly if a state was agreed and the vote isn't that state, and to have had no effect only if a copy with no planned fault cast it too.
 
 Proved of the calls that the program makes, whatever the disk and the clock answer:
-- The plan that `init` saves has the roster, rounds, probation and times that it was given. That they read back the same is only tested.
+- The plan that `init` saves has the roster, rounds, probation and times that it was given, and the faults that it read, or none without `--faults`. That they read back the same is only tested.
 - In a folder that's already there, `init` only gives the plan its name once it and the initial state are written and synced. It only clears away an unfinished `init` if its listing shows that one's draft, and nothing else but an initial state.
 - A wrapper closes a round and judges its votes by the deadline that it read, and gives its step all the time until then. Setting, saving and reading that deadline are only tested.
 - A round is only sealed with a copy's vote still missing or unreadable if a look that began after the deadline found it so, or if the copy is on probation and was found dead before the look. Telling whether it's dead is only tested.
 - A vote's time is a ctime that's taken after its bytes have been read. A sealer never takes a read error for a missing vote. That the time and the hash are those of the vote's own file is only tested.
 - A wrapper only posts a vote if it had saved it before the deadline, or has seen it dated at or after the deadline. That the posted file then shows such a time is only tested. NOTES.md says when a vote that's a few milliseconds late can still count.
 - Every step is run with the limit on output that's given above, or else with `--max-output`. That it's killed at that limit, and that the others carry on, is only tested.
-- A wrapper only runs its step if it found no vote of its own in the round, and it posts exactly what the step printed.
+- A wrapper only runs its step if it found no vote of its own in the round. It posts exactly what the step printed, unless a fault is planned for that copy in that round, and then it posts what that fault makes of it.
+- A planned `late` vote is only posted once it has been seen dated at or after the deadline, or its round has been sealed. No other vote is held back. That it comes soon after, and takes no time from the next round, is only tested.
 - Each of a round's files is written whole and synced before it gets its name, by an exclusive rename, and all the sealers of a round try for the same name.
 - A wrapper only announces a decision that it has read back, and it first syncs that round's folder unless the next round has begun. Telling whether it has is only tested.
 - A round isn't played again because its decision is damaged or can't be read.
 - `record` passes over no decision that it reads, prints as many ballots as each has, and lists every vote that it finds in the open round, judged by a deadline that it reads after the votes. That it uses each copy's present standing is only tested.
+- `report` prints a line for every finding in every decision that it reads, and writes no file. The line's cause and wording, the round of a return, and the totals are only tested.
 
 Checked on every call:
 - A step is given only bytes whose SHA-256 is the agreed one.
@@ -79,6 +130,6 @@ Only tested, besides what's named above:
 - A new run appears whole or not at all, and exactly one of several racing `init`s succeeds. An empty folder is filled where it is, and any other is left alone.
 - Unreadable files and junk in the place of one copy's vote or lock don't stop a majority of the others. A wrapper stops reading a huge vote once the round is sealed, so it keeps its time for the next.
 - A run gets anywhere at all: steps are started and stopped, and rounds are sealed.
-- Reading the command line, with its defaults, and the rest of the wording of all that's printed, including a halt and the record's votes, exclusions and returns.
+- Reading the command line, with its defaults, and the rest of the wording of all that's printed, including a halt and the record's votes, exclusions, returns and marks.
 
 The tests run real wrappers on a simulated machine with injected faults, hold one up at each file operation while votes arrive or change, compare generated runs with a model, and send real signals to the built program.
