@@ -102,8 +102,8 @@ Proved, given the votes and times that a wrapper has read:
 - By the probation rule, a copy counts exactly when it hasn't lapsed in the last `--probation` rounds. Each agreed round applies that rule to every copy, and a halted round changes nobody's standing.
 - These rules for outcomes, exclusions and returns go by the votes alone, so they're the same whether or not faults were planned.
 - A copy has a fault in just the rounds that the saved plan gives it. Reading the file of faults, and refusing a bad one, are only tested.
-- `flip` inverts that one bit of an output, or fails if there's none. `stuck` gives the step's state, `crash` the planned failure and `silent` nothing. No other fault changes a step's own failure.
-- A round's findings for the report are exactly its lapses and played faults. A vote is found to be outvoted exactly if a state was agreed and the vote isn't that state, and to have had no effect only if a copy with no planned fault cast it too.
+- `flip` inverts that one bit of an output, or fails if there's none. `stuck` gives the step's state, `crash` the planned failure and `silent` nothing. Only `silent` changes a step's own failure.
+- A round's findings for the report are exactly its lapses and played faults. A vote is found to be outvoted exactly if a state was agreed and the vote isn't that state, and to have had no effect only if a copy with no planned fault cast the agreed state.
 
 Proved of the calls that the program makes, whatever the disk and the clock answer:
 - The plan that `init` saves has the roster, rounds, probation and times that it was given, and the faults that it read, or none without `--faults`. That they read back the same is only tested.

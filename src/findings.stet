@@ -37,6 +37,13 @@ pub fn findings_in(sealed: Decision, plan: Plan) -> List<Finding> {
     }
   }
 
+  // A faulty state that was agreed is never passed off as harmless.
+  claim if result.any(found => found.verdict is :no_effect) {
+    sealed.outcome is :agreed(state) and any other in sealed.ballots {
+      other.vote == Vote.output(state) and plan.fault_for(other.member.name, sealed.round) is none
+    }
+  }
+
   sealed.ballots.filter_map(ballot => finding_on(ballot, sealed, plan))
 }
 
@@ -64,13 +71,6 @@ fn was_played(fault: Fault, vote: Vote?) -> Bool {
 }
 
 fn verdict_on(ballot: Ballot, sealed: Decision, plan: Plan) -> Verdict {
-  // A faulty state that was agreed is never passed off as harmless.
-  claim if result is :no_effect {
-    any other in sealed.ballots {
-      other.vote == ballot.vote and plan.fault_for(other.member.name, sealed.round) is none
-    }
-  }
-
   :agreed(state) = sealed.outcome else return :run_halted
   if not ballot.matches(state) { return :outvoted }
 

@@ -45,6 +45,8 @@ pub fn Plan.time_allowed(self, round: Int) -> Duration {
 }
 
 pub fn Plan.fault_for(self, name: Name, round: Int) -> Fault? {
+  claim result == schedule.fault_for(@faults, name, round)
+
   schedule.fault_for(@faults, name, round)
 }
 

@@ -249,6 +249,12 @@ pub fn RunFolder.post_failure(
   deadline: Moment,
   is_held: Bool = false,
 ) {
+  claim before RunFolder.publish(_, _, _, file, contents) {
+    file == failure_file(round, lock.name) and contents == "{why}\n".bytes
+  }
+
+  claim if succeeds { RunFolder.publish returned _ }
+
   @publish(lock, round, failure_file(round, lock.name), "{why}\n", deadline, is_held)
 }
 
