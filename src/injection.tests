@@ -97,6 +97,18 @@ test "a late copy doesn't wait out a round that was sealed early" with scenarios
   })
 }
 
+test "a late vote whose round is sealed early is posted right after the seal" with scenarios {
+  with_faults("1 c late", 1, () => {
+    copies = [start_copy("c"), start_copy("a"), start_copy("b")]
+    wait(1s)
+    expect posted(1, "c") is none
+    write_file("run/round-000001/c.failure", "by hand")
+    wait(200ms)
+    expect posted(1, "c") == "01" and Clock.now() < deadline_of(1)
+    expect all_exit_with(0, copies) and copies[0].stdout().contains("2 of 3 agreed")
+  })
+}
+
 test "a late vote stays late if its wrapper is killed or frozen while it waits" with scenarios {
   with_faults("1 c late", 1, () => {
     var c = start_copy("c")
