@@ -39,9 +39,11 @@ type Action =
   | state(folder: cli.File)   // print the latest agreed state
 
 data InitOptions {
-  rounds: Positive,  // how many rounds to play
-  state: cli.File?,  // the state before round 1, which is otherwise empty
+  rounds: Positive,         // how many rounds to play
+  state: cli.File?,         // the state before round 1, which is otherwise empty
   probation: Positive = 3,  // how many rounds in a row an excluded copy has to match
+  // retire a copy for good once it has lapsed in this many rounds in a row
+  retire_after: Positive?,
   deadline: Duration = 5s,  // how long a round stays open
   start_within: Duration = 1m,  // extra time in round 1, for starting the other wrappers
   faults: cli.File?,  // plan faults, with lines such as "2 gamma flip 12" or "5-7 beta silent"
@@ -68,6 +70,7 @@ fn init(path: Path, roster: Roster, options: InitOptions) {
       and saved.initial_state == digest.of(state)
       and saved.rounds == options.rounds
       and saved.probation == options.probation
+      and saved.retire_after == options.retire_after
       and saved.deadline == options.deadline
       and saved.start_within == options.start_within
       and if options.faults is none {
@@ -92,6 +95,7 @@ fn init(path: Path, roster: Roster, options: InitOptions) {
     deadline: options.deadline,
     start_within: options.start_within,
     faults,
+    retire_after: options.retire_after,
   }
 
   run_folder.create(path, new_plan, initial_state)

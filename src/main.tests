@@ -31,6 +31,24 @@ test "init refuses a bad plan" {
   })
 }
 
+test "init saves --retire-after, even if the run is too short for it" {
+  with_tool(() => {
+    limit = each(1, 3, Int.max_value())
+    expect run_command("init run a b c --rounds 2 --retire-after {limit}") == CommandResult {}
+    saved = read_file("run/plan.json") else panic("there's a run")
+    expect json.decode_saved<Plan>(saved).retire_after == limit
+  })
+}
+
+test "init makes no run unless --retire-after is a whole number of at least 1" {
+  with_tool(() => {
+    given = each(" 0", " -1", " 1.5", " 2s", " never", "=", "")
+    ended = run_command("init run a b c --rounds 2 --retire-after{given}")
+    expect ended.exit_code == 2 and ended.stderr.contains("--retire-after")
+    expect read_file("run/plan.json") is none
+  })
+}
+
 test "init names the first bad line in a file of faults, and makes no run" {
   with_tool(() => {
     write_file("drill", "# c twice in round 6\n6-8 c late\n\n6 b crash\n4-6 c stuck\n10 a crash\n")
@@ -54,11 +72,12 @@ test "a file of faults has to be there, and only its comments may be other than 
   })
 }
 
-test "a plan from before faults could be planned has none" {
+test "a plan from before faults and retirement has neither" {
   saved = `{"roster": ["a"], "initial_state": "`
     + digest.of("")
     + `", "rounds": 1, "probation": 3, "deadline_ms": 3000, "start_within_ms": 0}`
   expect json.decode_saved<Plan>(saved).faults.is_empty()
+  expect json.decode_saved<Plan>(saved).retire_after is none
 }
 
 test "a damaged plan or initial state is reported" {

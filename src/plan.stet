@@ -32,6 +32,7 @@ pub data Plan {
   deadline: time.Milliseconds,      // how long a round stays open
   start_within: time.Milliseconds,  // extra time in round 1, for starting the other wrappers
   faults: Schedule = [],
+  retire_after: Positive? = none,  // how many lapses in a row retire a copy
 } where deadline > 0s, start_within >= 0s
 
 pub Plan is Json {
