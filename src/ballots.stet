@@ -1,13 +1,22 @@
 // Counting one round's votes.
 import ./digest { Digest }
-import ./plan { Name }
+import ./plan { Name, Positive }
 
 pub type RoundsLeft = Int where it >= 0
 
 // A copy, and its standing when a round opens.
-pub data Member { name: Name, probation_left: RoundsLeft = 0 }
+//
+// A retired copy stays on the roster, so that the majority that's needed doesn't shrink. Its
+// probation never ends.
+pub data Member {
+  name: Name,
+  probation_left: RoundsLeft = 0,
+  lapses_in_a_row: Positive? = none,  // only counted in a run that retires copies
+  retired_in: Positive? = none,
+} where retired_in is none or probation_left > 0
 
 pub fn Member.is_on_probation(self) -> Bool { @probation_left > 0 }
+pub fn Member.is_retired(self) -> Bool { @retired_in is not none }
 
 // What a copy's step came to.
 pub type Vote =

@@ -1,20 +1,38 @@
 // How an agreed round changes a copy's standing.
 import ./ballots { Ballot, Member, RoundsLeft }
 import ./digest { Digest }
-import ./plan { Positive }
+import ./plan { Plan, Positive }
 
-pub fn member_after(ballot: Ballot, agreed: Digest, probation: Positive) -> Member {
+pub fn member_after(ballot: Ballot, agreed: Digest, round: Positive, plan: Plan) -> Member {
   claim result.name == ballot.member.name
-  claim result.probation_left == rounds_left(
-    ballot.member.probation_left,
-    ballot.vote is some(:output(own)) and own == agreed,
-    probation,
-  )
-
-  Member {
-    name: ballot.member.name,
-    probation_left: rounds_left(ballot.member.probation_left, ballot.matches(agreed), probation),
+  claim if ballot.member.retired_in is not none {
+    result == ballot.member
+  } else {
+    result.probation_left == rounds_left(
+      ballot.member.probation_left,
+      ballot.vote is some(:output(own)) and own == agreed,
+      plan.probation,
+    )
   }
+
+  before = ballot.member
+  if before.is_retired() { return before }
+
+  matched = ballot.matches(agreed)
+  var after = Member {
+    ..before,
+    probation_left: rounds_left(before.probation_left, matched, plan.probation),
+    lapses_in_a_row: none,
+  }
+
+  // A decision has to give each copy's true standing, and those of older runs have no such count.
+  if not matched and plan.retire_after is some(limit) {
+    lapses = (before.lapses_in_a_row else 0) + 1
+    after.lapses_in_a_row = lapses
+    if lapses >= limit { after.retired_in = round }
+  }
+
+  after
 }
 
 pub fn rounds_left(before: RoundsLeft, matched: Bool, probation: Positive) -> RoundsLeft {

@@ -21,6 +21,9 @@ pub type Progress {
 }
   // Nobody ever leaves the roster, so the majority that's needed never shrinks.
   claim @members.map(member => member.name) == @plan.roster
+  claim every member in @members {
+    member.retired_in is none or member.probation_left == @plan.probation
+  }
 
 pub fn Progress.new(plan: Plan) -> Progress {
   claim result.plan == plan
@@ -57,7 +60,7 @@ pub fn Progress.advance(edit self, decision: Decision) -> Bool {
   claim if result and decision.outcome is :agreed(state) {
     @agreed.state == state and every i, ballot in decision.ballots {
       ballot.member == (old @members)[i]
-        and @members[i] == member_after(ballot, state, @plan.probation)
+        and @members[i] == member_after(ballot, state, decision.round, @plan)
     }
   }
 
@@ -79,7 +82,7 @@ pub fn Progress.advance(edit self, decision: Decision) -> Bool {
   match decision.outcome {
     :halted => @phase = :halted(round)
     :agreed(state) => {
-      @members = decision.ballots.map(ballot => member_after(ballot, state, @plan.probation))
+      @members = decision.ballots.map(ballot => member_after(ballot, state, round, @plan))
       @agreed = Agreed { state, source: :posted(round, decision.backers()) }
       @phase = if round < @plan.rounds { :open(round + 1) } else { :complete }
     }

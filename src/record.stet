@@ -1,10 +1,10 @@
 // Puts a run's votes, exclusions and returns into words.
 import io
 import printf
-import ./ballots { Ballot, Member, Outcome, Posting, Vote, ballot_of, quorum }
+import ./ballots { Ballot, Member, Posting, Vote, ballot_of, quorum }
 import ./decision { Decision }
 import ./digest
-import ./plan { Name, Plan, Positive }
+import ./plan { Name, Plan }
 import ./probation { member_after }
 import ./progress { Phase, Progress }
 import ./run_folder { RunFolder }
@@ -36,7 +36,7 @@ fn print_sealed(run: RunFolder, sealed: Decision) {
   Console.print("{headline(sealed)}, sealed by {sealed.sealed_by}")
   for ballot in sealed.ballots {
     posted = run.posting(sealed.round, ballot.member.name)?.vote
-    told = describe(ballot, sealed.outcome, run.plan.probation)
+    told = describe(ballot, sealed, run.plan)
     fault = run.plan.fault_for(ballot.member.name, sealed.round)
     Console.print("  {told}{note_on_file(ballot.vote, posted)}{mark(fault)}")
   }
@@ -106,7 +106,7 @@ fn open_line(member: Member, posted: Posting, deadline: Moment?, fault: Fault?) 
 pub fn own_line(sealed: Decision, name: Name, plan: Plan) -> Text {
   own = sealed.ballots.first_where(ballot => ballot.member.name == name)
     else panic("every member has a ballot")
-  told = describe(own, sealed.outcome, plan.probation)
+  told = describe(own, sealed, plan)
   "{headline(sealed)}; {told}{mark(plan.fault_for(name, sealed.round))}"
 }
 
@@ -124,9 +124,9 @@ fn headline(sealed: Decision) -> Text {
   "round {sealed.round}: {outcome}"
 }
 
-fn describe(ballot: Ballot, outcome: Outcome, probation_rounds: Positive) -> Text {
+fn describe(ballot: Ballot, sealed: Decision, plan: Plan) -> Text {
   var line = describe_ballot(ballot)
-  if consequence(ballot, outcome, probation_rounds) is some(words) { line += ": {words}" }
+  if consequence(ballot, sealed, plan) is some(words) { line += ": {words}" }
   line
 }
 
@@ -145,10 +145,10 @@ fn describe_vote(vote: Vote) -> Text {
   }
 }
 
-fn consequence(ballot: Ballot, outcome: Outcome, probation_rounds: Positive) -> Text? {
+fn consequence(ballot: Ballot, sealed: Decision, plan: Plan) -> Text? {
   // Without a majority, nobody can say which copy was wrong.
-  :agreed(state) = outcome else return none
-  after = member_after(ballot, state, probation_rounds)
+  :agreed(state) = sealed.outcome else return none
+  after = member_after(ballot, state, sealed.round, plan)
   to_serve = "{after.probation_left.with_noun("round", "rounds")} to serve"
   match (ballot.member.is_on_probation(), after.is_on_probation()) {
     (false, false) => none

@@ -54,16 +54,16 @@ fn Report.add(edit self, sealed: Decision, plan: Plan) {
   @found.append(findings_in(sealed, plan))
   for ballot in sealed.ballots {
     edit score = @scores.get(ballot.member.name) else panic("every ballot is a member's")
-    score.add(ballot, sealed, plan.probation)
+    score.add(ballot, sealed, plan)
   }
 }
 
-fn Score.add(edit self, ballot: Ballot, sealed: Decision, probation: Positive) {
+fn Score.add(edit self, ballot: Ballot, sealed: Decision, plan: Plan) {
   :agreed(state) = sealed.outcome else return
   if ballot.backs(state) { @backed += 1 }
 
   was_out = ballot.member.is_on_probation()
-  is_out = member_after(ballot, state, probation).is_on_probation()
+  is_out = member_after(ballot, state, sealed.round, plan).is_on_probation()
   if is_out and not was_out { @excluded += 1 }
   if was_out and not is_out { @returns.push(sealed.round) }
 }
