@@ -11,8 +11,9 @@ pub data Seat { member: Member, posting: Posting? = none, is_running: Bool = fal
 pub fn Seat.is_read(self) -> Bool { @posting is some(found) and found.vote is not :unreadable(_) }
 
 // A copy on probation is waited for, or it could be too slow ever to return. But once it's dead as
-// well, it doesn't hold up every round.
+// well, or retired, it doesn't hold up every round.
 fn Seat.is_awaited(self) -> Bool {
+  if @member.is_retired() { return false }
   not @is_read() and (@is_running or not @member.is_on_probation())
 }
 
@@ -27,9 +28,11 @@ pub fn is_due(seats: [Seat], deadline: Moment, now: Moment) -> Bool {
     every seat in seats { seat.member.probation_left > 0 or has_known_vote(seat) }
   }
 
-  // A copy on probation that's still running gets its chance to match.
+  // A copy on probation that's still running gets its chance to match, unless it's retired.
   claim if result and now < deadline {
-    every seat in seats { not seat.is_running or has_known_vote(seat) }
+    every seat in seats {
+      not seat.is_running or has_known_vote(seat) or seat.member.retired_in is not none
+    }
   }
 
   now >= deadline or not seats.any(seat => seat.is_awaited())

@@ -63,6 +63,7 @@ RunOptions is cli.Cli { max_output as "--max-output BYTES" }
 const halted_code: u8 = 1
 const error_code: u8 = 2
 const unfinished_code: u8 = 3
+const retired_code: u8 = 4
 
 fn init(path: Path, roster: Roster, options: InitOptions) {
   claim before run_folder.create(_, saved, state) {
@@ -108,11 +109,15 @@ fn print_state(run: RunFolder) -> Phase {
   latest.phase
 }
 
+fn flush_output() {
+  if Stdout.flush() is :failed(reason) { fail io.Error { path: "standard output", reason } }
+}
+
 // Only a complete run exits with 0, so a script can't take an earlier state for the final one.
 fn conclude(phase: Phase) -> u8 {
   claim if succeeds { (result == 0) == (phase is :complete) }
 
-  if Stdout.flush() is :failed(reason) { fail io.Error { path: "standard output", reason } }
+  flush_output()
   match phase {
     :complete => 0
     :halted(round) => io.report(halted_code, "vote: HALTED: round {round} had no majority")
@@ -139,7 +144,13 @@ fn perform(action: Action) -> u8 {
         max_output_bytes: options.max_output,
       }
 
-      conclude(wrapper.take_part(run_folder.open_to_edit(folder.path()), name, calculation))
+      match wrapper.take_part(run_folder.open_to_edit(folder.path()), name, calculation) {
+        :run_over(phase) => conclude(phase)
+        :retired(round) => {
+          flush_output()
+          io.report(retired_code, "vote: {name} was retired in round {round}")
+        }
+      }
     }
     :record(folder) => conclude(record.print(run_folder.open_to_read(folder.path())))
     :report(folder) => conclude(report.print(run_folder.open_to_read(folder.path())))

@@ -38,6 +38,10 @@ pub fn Progress.new(plan: Plan) -> Progress {
   }
 }
 
+pub fn Progress.member(self, name: Name) -> read Member {
+  @members.first_where(member => member.name == name) else panic("it's on the roster")
+}
+
 // Returns false unless the decision is for the open round, and has every member's true standing.
 pub fn Progress.advance(edit self, decision: Decision) -> Bool {
   claim @plan == old @plan

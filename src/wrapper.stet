@@ -25,8 +25,10 @@ type Wrapper { run: read RunFolder, step: read Step, lock: CopyLock }
 
 type AlreadySealed {}
 
-// Plays until the run is complete or has halted.
-pub fn take_part(run: RunFolder, name: Name, calculation: Step) -> Phase {
+pub type Ending = run_over(Phase) | retired(round: Positive)
+
+// Plays until the run is complete or has halted, or this copy is retired.
+pub fn take_part(run: RunFolder, name: Name, calculation: Step) -> Ending {
   claim before Wrapper.play(_, _, _) { last RunFolder.follow returned none }
 
   // It announces the decision that it has read back, and never one that it only proposed.
@@ -49,12 +51,13 @@ pub fn take_part(run: RunFolder, name: Name, calculation: Step) -> Phase {
 
     if run.follow(edit latest) is some(sealed) {
       Console.print(record.own_line(sealed, name, run.plan))
+      if latest.member(name).retired_in is some(last_round) { return :retired(last_round) }
     } else {
       wrapper.play(round, latest)
     }
   }
 
-  latest.phase
+  :run_over(latest.phase)
 }
 
 fn Wrapper.play(self, round: Positive, latest: Progress) {
@@ -163,9 +166,10 @@ spec fn is_as_found(round: Positive, seat: Seat) -> Bool {
   seat.posting is none or RunFolder.posting(_, round, seat.member.name) returned seat.posting
 }
 
-// A seat with no known vote has been looked at since the clock was last read.
+// A seat with no known vote has been looked at since the clock was last read, unless it's retired.
 spec fn is_fresh(round: Positive, seat: Seat) -> Bool {
   has_known_vote(seat)
+    or seat.member.retired_in is not none
     or after Clock.now returned _ {
       RunFolder.posting(_, round, seat.member.name) returned seat.posting
         and RunFolder.is_running(_, seat.member.name) returned seat.is_running
@@ -183,13 +187,15 @@ fn Wrapper.see_sealed(self, round: Positive, members: [Member], deadline: Moment
   }
 
   // A round is decided on what was found in its folder. It only goes without a copy's vote if that
-  // was still missing or unreadable after the deadline, or the copy is on probation and dead.
+  // was still missing or unreadable after the deadline, or the copy is retired, or is on probation
+  // and dead.
   claim before decide(_, seen, _, _) {
     last Clock.now returned time and every seat in seen {
       is_as_found(round, seat)
         and is_fresh(round, seat)
         and if not has_known_vote(seat) and time < deadline {
-          seat.member.probation_left > 0 and not seat.is_running
+          seat.member.retired_in is not none
+            or (seat.member.probation_left > 0 and not seat.is_running)
         }
     }
   }
@@ -226,7 +232,7 @@ fn Wrapper.look_at(self, round: Positive, edit seat: Seat) {
     }
   }
 
-  if seat.is_read() { return }
+  if seat.is_read() or seat.member.is_retired() { return }
   seat.is_running = @run.is_running(seat.member.name)
 
   // A faulty vote may be huge, and after a seal, reading on would use up the next round's time.

@@ -1,0 +1,79 @@
+// Real wrappers play runs that retire a copy.
+import server/scenarios { CommandResult, read_file, run_command, wait, write_file }
+import ./rehearsal { agreed_state, all_exit_with, babble, start_copy, with_init }
+
+with scenarios
+
+fn with_limit(limit: Int, rounds: Int, scene: fn(), copies: Str = "a b c") {
+  options = "--rounds {rounds} --probation 2 --deadline 2s --start-within 3s"
+  with_init("{copies} {options} --retire-after {limit}", scene)
+}
+
+test "a hung or frozen copy only delays the rounds up to its retirement" {
+  with_limit(2, 9, () => {
+    others = [start_copy("a"), start_copy("b")]
+    c = start_copy("c", "hang ".repeat(9))
+    wait(1s)
+    if each(false, true) { c.signal(:stop) }
+
+    // Round 2 ends after 7 s, and one more deadline would make it 9.
+    wait(7500ms)
+    expect others.all(process => process.exit_code() == 0) and agreed_state() == "0123456789"
+
+    c.signal(:cont)
+    expect all_exit_with(4, [c]) and c.stdout().lines().size == 2
+  })
+}
+
+test "a retired wrapper exits with 4, even in the last round, or restarted after a halt" {
+  (rounds, b_script, exit_code) = each((2, "", 0), (3, "", 0), (3, "ok ok wrong", 1))
+  with_limit(2, rounds, () => {
+    c = start_copy("c", "wrong crash")
+    expect all_exit_with(exit_code, [start_copy("a"), start_copy("b", b_script)])
+    expect all_exit_with(4, [c]) and c.stderr() == "vote: c was retired in round 2\n"
+    expect run_command("run run c calc")
+      == CommandResult { exit_code: 4, stdout: c.stdout(), stderr: c.stderr() }
+    expect run_command("state run").exit_code == exit_code
+  })
+}
+
+test "a retired wrapper that's restarted during the run posts nothing" {
+  with_limit(1, 2, () => {
+    others = [start_copy("a", "ok slow"), start_copy("b")]
+    expect all_exit_with(4, [start_copy("c", "wrong")]) and all_exit_with(4, [start_copy("c")])
+    expect others[0].exit_code() is none
+    expect all_exit_with(0, others) and read_file("run/round-000002/c.output") is none
+  })
+}
+
+test "a vote in a retired copy's name doesn't break a tie" {
+  with_limit(1, 2, () => {
+    others = [start_copy("a", "ok slow"), start_copy("b", "ok wrong")]
+    expect all_exit_with(4, [start_copy("c", "wrong")])
+    wait(500ms)
+    write_file("run/round-000002/c.output", "012")
+    expect all_exit_with(1, others) and agreed_state() == "01"
+  })
+}
+
+test "no time goes on reading a huge vote in a retired copy's name" {
+  with_limit(1, 2, () => {
+    a = start_copy("a")
+    _ = start_copy("b", "ok hang")
+    expect all_exit_with(4, [start_copy("c", "wrong")])
+    wait(500ms)
+    write_file("run/round-000002/c.output", babble())
+    write_file("run/round-000002/b.output", "012")
+    wait(200ms)
+    expect a.exit_code() == 0
+  })
+}
+
+test "retiring copies doesn't shrink the majority that's needed" {
+  (c_script, exit_code, state) = each(("ok ok", 0, "012"), ("ok wrong", 1, "01"))
+  with_limit(1, 2, copies: "a b c d e", scene: () => {
+    remaining = [start_copy("a"), start_copy("b"), start_copy("c", c_script)]
+    expect all_exit_with(4, [start_copy("d", "wrong"), start_copy("e", "crash")])
+    expect all_exit_with(exit_code, remaining) and agreed_state() == state
+  })
+}
