@@ -34,7 +34,7 @@ type Action =
   | init(folder: cli.File, copies: Roster, InitOptions)  // create a run's folder
   // take part as one copy. Put -- before the step, which reads a state and prints the next
   | run(folder: cli.File, name: Name, step: cli.Setting, arguments: List<Text>, RunOptions)
-  | record(folder: cli.File)  // print every vote, exclusion and return
+  | record(folder: cli.File)  // print every vote, exclusion, return and retirement
   | report(folder: cli.File)  // print what came of each fault, planned or not
   | state(folder: cli.File)   // print the latest agreed state
 

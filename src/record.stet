@@ -1,4 +1,4 @@
-// Puts a run's votes, exclusions and returns into words.
+// Puts a run's votes, exclusions, returns and retirements into words.
 import io
 import printf
 import ./ballots { Ballot, Member, Posting, Vote, ballot_of, quorum }
@@ -31,10 +31,13 @@ pub fn print(run: RunFolder) -> Phase {
 }
 
 fn print_sealed(run: RunFolder, sealed: Decision) {
-  claim if succeeds { Console.print.calls.size == 1 + sealed.ballots.size }
+  claim if succeeds {
+    Console.print.calls.size == 1 + sealed.ballots.count(ballot => ballot.member.retired_in is none)
+  }
 
   Console.print("{headline(sealed)}, sealed by {sealed.sealed_by}")
   for ballot in sealed.ballots {
+    if ballot.member.is_retired() { continue }
     posted = run.posting(sealed.round, ballot.member.name)?.vote
     told = describe(ballot, sealed, run.plan)
     fault = run.plan.fault_for(ballot.member.name, sealed.round)
@@ -43,9 +46,11 @@ fn print_sealed(run: RunFolder, sealed: Decision) {
 }
 
 fn print_open(run: RunFolder, round: Int, members: [Member]) {
-  // Every copy's vote is looked for, and each one that's found is printed.
+  // Every remaining copy's vote is looked for, and each one that's found is printed.
   claim if succeeds {
-    every member in members { RunFolder.posting(_, round, member.name) returned _ }
+    every member in members {
+      member.retired_in is not none or RunFolder.posting(_, round, member.name) returned _
+    }
   }
 
   claim if succeeds {
@@ -68,6 +73,7 @@ fn print_open(run: RunFolder, round: Int, members: [Member]) {
       }
     }
 
+    if member.is_retired() { continue }
     if run.posting(round, member.name) is some(posted) { votes.push((member, posted)) }
   }
 
@@ -115,9 +121,9 @@ fn mark(fault: Fault?) -> Text {
 }
 
 fn headline(sealed: Decision) -> Text {
+  remaining = sealed.ballots.count(ballot => not ballot.member.is_retired())
   outcome = match sealed.outcome {
-    :agreed(state) =>
-      "{sealed.backers().size} of {sealed.ballots.size} agreed on {digest.short(state)}"
+    :agreed(state) => "{sealed.backers().size} of {remaining} agreed on {digest.short(state)}"
     :halted => "HALTED without a majority"
   }
 
@@ -149,6 +155,8 @@ fn consequence(ballot: Ballot, sealed: Decision, plan: Plan) -> Text? {
   // Without a majority, nobody can say which copy was wrong.
   :agreed(state) = sealed.outcome else return none
   after = member_after(ballot, state, sealed.round, plan)
+  if after.is_retired() { return "RETIRED" }
+
   to_serve = "{after.probation_left.with_noun("round", "rounds")} to serve"
   match (ballot.member.is_on_probation(), after.is_on_probation()) {
     (false, false) => none

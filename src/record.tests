@@ -1,7 +1,7 @@
 import json
 import server/scenarios { main_host, remove_file, run_command, wait, write_file }
 import ./rehearsal {
-  all_exit_with, make_unreadable, record_text, shown, start_copy, with_faults, with_run,
+  all_exit_with, make_unreadable, record_text, shown, start_copy, with_faults, with_init, with_run,
 }
 
 with scenarios
@@ -242,5 +242,38 @@ test "an open round marks its planned faults, and has no line for a copy that ha
         a voted {shown("0")} [planned: stuck]
         b voted {shown("01")}
       """)
+  })
+}
+
+test "a retired copy's last line keeps its notes and marks, and no later round lists it" {
+  options = "--rounds 3 --retire-after 1 --deadline 2s --start-within 0s --faults drill"
+  with_init("a b c {options}", drill: "1-3 c late", scene: () => {
+    others = [start_copy("a"), start_copy("b", "ok ok hang")]
+    c = start_copy("c")
+    expect all_exit_with(4, [c])
+    expect c.stdout()
+      == "round 1: 2 of 3 agreed on {shown("01")}; c cast no vote in time: RETIRED [planned: late]\n"
+
+    wait(1s)
+    for round in [2, 3] { write_file("run/round-00000{round}/c.output", "0123") }
+    agreed_rounds = """
+      roster: a b c (a majority is 2)
+      round 1: 2 of 3 agreed on {shown("01")}
+        a voted {shown("01")}
+        b voted {shown("01")}
+        c cast no vote in time: RETIRED [late: voted {shown("01")}] [planned: late]
+      round 2: 2 of 2 agreed on {shown("012")}
+        a voted {shown("012")}
+        b voted {shown("012")}
+      """
+    expect record_text() == "{agreed_rounds}\nround 3: not decided yet\n  a voted {shown("0123")}"
+
+    expect all_exit_with(1, others)
+    expect record_text() == """
+      {agreed_rounds}
+      round 3: HALTED without a majority
+        a voted {shown("0123")}
+        b cast no vote in time
+      """
   })
 }
