@@ -11,6 +11,7 @@ pub data Finding { round: Positive, name: Name, cause: Cause, verdict: Verdict }
 
 // A lapse or a played fault, written apart from the code that finds them.
 spec fn is_notable(ballot: Ballot, sealed: Decision, plan: Plan) -> Bool {
+  if ballot.member.retired_in is not none { return false }
   some(:output(own)) = ballot.vote else return true
   plan.fault_for(ballot.member.name, sealed.round) is some(:flip(_) | :stuck)
     or (sealed.outcome is :agreed(state) and own != state)
@@ -48,6 +49,7 @@ pub fn findings_in(sealed: Decision, plan: Plan) -> List<Finding> {
 }
 
 fn finding_on(ballot: Ballot, sealed: Decision, plan: Plan) -> Finding? {
+  if ballot.member.is_retired() { return none }
   name = ballot.member.name
   cause = try cause_of(ballot.vote, plan.fault_for(name, sealed.round), sealed.outcome)
   Finding { round: sealed.round, name, cause, verdict: verdict_on(ballot, sealed, plan) }

@@ -8,7 +8,12 @@ import ./probation { member_after }
 import ./progress { Phase, Progress }
 import ./run_folder { RunFolder }
 
-data Score { backed: Int = 0, excluded: Int = 0, returns: List<Positive> = [] }
+data Score {
+  backed: Int = 0,
+  excluded: Int = 0,
+  returns: List<Positive> = [],
+  retired_in: Positive? = none,
+}
 
 type Report { decided: Int = 0, found: List<Finding> = [], scores: Map<Text, Score> }
 
@@ -62,8 +67,12 @@ fn Score.add(edit self, ballot: Ballot, sealed: Decision, plan: Plan) {
   :agreed(state) = sealed.outcome else return
   if ballot.backs(state) { @backed += 1 }
 
+  after = member_after(ballot, state, sealed.round, plan)
+  @retired_in = after.retired_in
+  if after.is_retired() { return }
+
   was_out = ballot.member.is_on_probation()
-  is_out = member_after(ballot, state, sealed.round, plan).is_on_probation()
+  is_out = after.is_on_probation()
   if is_out and not was_out { @excluded += 1 }
   if was_out and not is_out { @returns.push(sealed.round) }
 }
@@ -77,7 +86,9 @@ fn Report.print(self, plan: Plan) {
 
   for finding in @found { Console.print(@line_for(finding)) }
   for name, score in @scores {
-    Console.print("{name}: backed {score.backed} of {@decided}, excluded {score.excluded}")
+    var line = "{name}: backed {score.backed} of {@decided}, excluded {score.excluded}"
+    if score.retired_in is some(round) { line += ", retired in round {round}" }
+    Console.print(line)
   }
 
   // Each copy's ranges may cover as many rounds as an Int can count.
@@ -92,6 +103,8 @@ fn Report.line_for(self, finding: Finding) -> Text {
     :run_halted => "run halted"
     :outvoted => if score.return_after(finding.round) is some(round) {
       "outvoted, returned in round {round}"
+    } else if score.retired_in is some(round) {
+      "outvoted, retired in round {round}"
     } else {
       "outvoted, still out"
     }

@@ -73,3 +73,23 @@ test "a damaged decision or deadline is the same error for report as for record"
     expect ended.stdout.lines().size == lines
   })
 }
+
+test "a retirement ends the lapses since the copy's last return, and it has no later findings" {
+  options = "--rounds 6 --probation 1 --retire-after 2 --faults drill"
+  with_init("a b c {options}", drill: "1 c stuck\n4-6 c silent", scene: () => {
+    c = start_copy("c", "ok ok wrong")
+    expect all_exit_with(1, [start_copy("a"), start_copy("b", "ok ok ok ok ok crash")])
+    expect all_exit_with(4, [c])
+    expect run_command("report run").stdout == """
+      round 1: c stuck: outvoted, returned in round 2
+      round 3: c UNPLANNED dissent: outvoted, retired in round 4
+      round 4: c silent: outvoted, retired in round 4
+      round 6: b UNPLANNED failure: run halted
+      a: backed 5 of 6, excluded 0
+      b: backed 5 of 6, excluded 0
+      c: backed 0 of 6, excluded 2, retired in round 4
+      played 2 of 4 planned faults
+
+      """
+  })
+}
