@@ -8,6 +8,7 @@ const rounds = 6
 
 type RosterSize = Int where 1 <= it <= 5
 type Probation = Int where 1 <= it <= 4
+type LapseLimit = Int where 1 <= it <= 3
 type RoundIndex = Int where 0 <= it < rounds
 data Fault { who: u8, round: RoundIndex, behavior: Behavior }
 
@@ -37,22 +38,23 @@ data Story {
   decided: Int = 0,
   backers: List<Int> = [],
   remarks: List<Remark> = [],
+  retired_in: Map<Int, Int> = Map(),
 }
 
 // `scripts` has each copy's turn in each round.
-fn expected_story(scripts: [List<Turn>], probation: Probation) -> Story {
+fn expected_story(scripts: [List<Turn>], probation: Probation, limit: LapseLimit?) -> Story {
   var story = Story {}, histories = List.filled(scripts.size, List<Bool>())
   for round in 1..=rounds {
     turns = scripts.map(script => script[round - 1])
     posts = turns.map(turn => posted_in(turn, story.state, round))
-    in_time = List.filled_by(turns.size, who => if turns[who].planned is some(:late) {
-      Post.nothing
-    } else {
+    in_time = List.filled_by(turns.size, who => {
+      if turns[who].planned is some(:late) or story.retired_in.has(who) { return Post.nothing }
       posts[who]
     })
 
     var counted = List<Text>()
     for who, post in in_time {
+      if story.retired_in.has(who) { continue }
       if counts(histories[who], probation) and post is :output(output) { counted.push(output) }
       standing = if counts(histories[who], probation) { "" } else { "(on probation, not counted) " }
       var line = "c{who} {standing}{words_for(post)}"
@@ -66,6 +68,7 @@ fn expected_story(scripts: [List<Turn>], probation: Probation) -> Story {
       counted.first_where(output => 2 * counted.count(other => other == output) > scripts.size)
     story.decided += 1
     for who in 0..turns.size {
+      if story.retired_in.has(who) { continue }
       if remark_on(who, turns, in_time, majority) is some(words) {
         story.remarks.push(Remark { who, round, words })
       }
@@ -75,10 +78,14 @@ fn expected_story(scripts: [List<Turn>], probation: Probation) -> Story {
     story.state = winner
 
     for who, post in in_time {
+      if story.retired_in.has(who) { continue }
       did_count = counts(histories[who], probation)
       if did_count and post == :output(winner) { story.backers.push(who) }
       histories[who].push(post == :output(winner))
-      if counts(histories[who], probation) != did_count {
+      if limit is some(lapses) and histories[who].last_items(lapses) == List.filled(lapses, false) {
+        story.retired_in[who] = round
+        story.events.push("{round} c{who} RETIRED")
+      } else if counts(histories[who], probation) != did_count {
         story.events.push("{round} c{who} {if did_count { "EXCLUDED" } else { "RETURNS" }}")
       }
     }
@@ -142,6 +149,7 @@ fn expected_report(story: Story, scripts: [List<Turn>]) -> Text {
     text += "round {remark.round}: c{remark.who} {remark.words}"
     if remark.words.ends_with("outvoted") {
       var ending = "still out"
+      if story.retired_in.get(remark.who) is some(round) { ending = "retired in round {round}" }
       for later in reverse remark.round + 1..rounds + 1 {
         if story.events.has("{later} c{remark.who} RETURNS") {
           ending = "returned in round {later}"
@@ -157,7 +165,9 @@ fn expected_report(story: Story, scripts: [List<Turn>]) -> Text {
   for who in 0..scripts.size {
     backed = story.backers.count(backer => backer == who)
     excluded = story.events.count(event => event.ends_with("c{who} EXCLUDED"))
-    text += "c{who}: backed {backed} of {story.decided}, excluded {excluded}\n"
+    text += "c{who}: backed {backed} of {story.decided}, excluded {excluded}"
+    if story.retired_in.get(who) is some(round) { text += ", retired in round {round}" }
+    text += "\n"
   }
 
   played = story.remarks.count(remark => not remark.words.starts_with("UNPLANNED"))
@@ -182,7 +192,7 @@ fn recorded_events() -> List<Text> {
   var events = List<Text>(), round = 0
   for line in record_text().lines() {
     if line.starts_with("round ") { round += 1 }
-    for event in ["EXCLUDED", "RETURNS"] {
+    for event in ["EXCLUDED", "RETURNS", "RETIRED"] {
       if line.contains(event) { events.push("{round} {line.trim().cut(' ').0} {event}") }
     }
   }
@@ -199,8 +209,8 @@ fn scripts_with(size: RosterSize, faults: [Fault]) -> List<List<Turn>> {
   scripts
 }
 
-fn play_and_compare(scripts: [List<Turn>], probation: Probation) {
-  story = expected_story(scripts, probation)
+fn play_and_compare(scripts: [List<Turn>], probation: Probation, limit: LapseLimit? = none) {
+  story = expected_story(scripts, probation, limit)
   var drill = ""
   for who, script in scripts {
     for index, turn in script {
@@ -211,12 +221,17 @@ fn play_and_compare(scripts: [List<Turn>], probation: Probation) {
   roster = List.filled_by(scripts.size, who => "c{who}").join(" ")
   var options = "--rounds {rounds} --probation {probation} --deadline 2s --start-within 3s"
   if not drill.is_empty() { options += " --faults drill" }
+  if limit is some(lapses) { options += " --retire-after {lapses}" }
   with_init("{roster} {options}", drill: drill, scene: () => {
     copies = List.filled_by(
       scripts.size,
       who => start_copy("c{who}", scripts[who].map(turn => turn.behavior.name).join(" ")),
     )
-    expect all_exit_with(if story.is_halted { 1 } else { 0 }, copies)
+    for who, process in copies {
+      exit_code = if story.retired_in.has(who) { 4 } else if story.is_halted { 1 } else { 0 }
+      expect all_exit_with(exit_code, [process])
+    }
+
     expect agreed_state() == story.state
     expect recorded_votes() == story.votes
     expect recorded_events() == story.events
@@ -241,4 +256,20 @@ test "a run with planned faults ends as the model says" (
   var scripts = scripts_with(size, faults)
   for (who, round, planned) in planned_faults { scripts[Int(who) % size][round].planned = planned }
   play_and_compare(scripts, probation)
+}
+
+// c0 has a whole script of its own, since scattered faults seldom come in a row.
+test "a run that retires copies ends as the model says" (
+  size: RosterSize,
+  probation: Probation,
+  limit: LapseLimit,
+  first_script: [Behavior; rounds],
+  faults: [Fault; 2],
+  planned_faults: [(u8, RoundIndex, Planned); 2],
+) with scenarios {
+  set_time_limit(120s)
+  var scripts = scripts_with(size, faults)
+  for round, behavior in first_script { scripts[0][round].behavior = behavior }
+  for (who, round, planned) in planned_faults { scripts[Int(who) % size][round].planned = planned }
+  play_and_compare(scripts, probation, limit)
 }

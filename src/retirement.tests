@@ -1,5 +1,5 @@
 // Real wrappers play runs that retire a copy.
-import server/scenarios { CommandResult, read_file, run_command, wait, write_file }
+import server/scenarios { CommandResult, power_loss, read_file, run_command, wait, write_file }
 import ./rehearsal { agreed_state, all_exit_with, babble, start_copy, with_init }
 
 with scenarios
@@ -43,6 +43,18 @@ test "a retired wrapper that's restarted during the run posts nothing" {
     expect all_exit_with(4, [start_copy("c", "wrong")]) and all_exit_with(4, [start_copy("c")])
     expect others[0].exit_code() is none
     expect all_exit_with(0, others) and read_file("run/round-000002/c.output") is none
+  })
+}
+
+test "the count of lapses outlasts a power cut" {
+  with_limit(2, 3, () => {
+    for name in ["a", "b"] { _ = start_copy(name) }
+    _ = start_copy("c", "wrong hang")
+    wait(500ms)
+    power_loss()
+
+    c = start_copy("c", "ok wrong")
+    expect all_exit_with(0, [start_copy("a"), start_copy("b")]) and all_exit_with(4, [c])
   })
 }
 
