@@ -35,6 +35,9 @@ pub fn is_due(seats: [Seat], deadline: Moment, now: Moment) -> Bool {
     }
   }
 
+  // Nobody waits for a retired copy, even if it's running.
+  claim if seats.all(seat => seat.member.retired_in is not none or has_known_vote(seat)) { result }
+
   now >= deadline or not seats.any(seat => seat.is_awaited())
 }
 
@@ -52,6 +55,7 @@ pub Decision is Json { is_saved = true }
 spec fn is_backed(seats: [Seat], deadline: Moment, state: Digest) -> Bool {
   backers = seats.count(
     seat => seat.member.probation_left == 0
+      and seat.member.retired_in is none
       and seat.posting is some(posting)
       and posting.arrived < deadline
       and posting.vote == Vote.output(state)
@@ -60,7 +64,8 @@ spec fn is_backed(seats: [Seat], deadline: Moment, state: Digest) -> Bool {
 }
 
 pub fn decide(round: Positive, seats: [Seat], deadline: Moment, sealed_by: Name) -> Decision {
-  // A state is agreed exactly when most of the roster posted it in time and not on probation.
+  // A state is agreed exactly when most of the roster posted it in time, and were neither on
+  // probation nor retired.
   claim every state: Digest {
     (result.outcome == Outcome.agreed(state)) == is_backed(seats, deadline, state)
   }

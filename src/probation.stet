@@ -1,7 +1,7 @@
 // How an agreed round changes a copy's standing.
-import ./ballots { Ballot, Member, RoundsLeft }
+import ./ballots { Ballot, Member, RoundsLeft, Vote }
 import ./digest { Digest }
-import ./plan { Plan, Positive }
+import ./plan { Name, Plan, Positive }
 
 pub fn member_after(ballot: Ballot, agreed: Digest, round: Positive, plan: Plan) -> Member {
   claim result.name == ballot.member.name
@@ -14,6 +14,8 @@ pub fn member_after(ballot: Ballot, agreed: Digest, round: Positive, plan: Plan)
       plan.probation,
     )
   }
+
+  claim result.retired_in == ballot.member.retired_in or result.retired_in == round
 
   before = ballot.member
   if before.is_retired() { return before }
@@ -61,6 +63,48 @@ proof fn counts_down_from_last_lapse(history: [Bool], probation: Positive) {
 
   if history.size > 0 {
     counts_down_from_last_lapse(history[..history.size - 1], probation)
+  }
+}
+
+// An agreed round, as one copy played it.
+pub spec data Turn { vote: Vote?, agreed: Digest, round: Positive }
+
+spec fn is_lapse(turn: Turn) -> Bool { turn.vote != Vote.output(turn.agreed) }
+
+pub spec fn member_after_all(name: Name, turns: [Turn], plan: Plan) -> Member {
+  turn = turns.last() else return Member { name }
+  member = member_after_all(name, turns[..turns.size - 1], plan)
+  member_after(Ballot { member, vote: turn.vote }, turn.agreed, turn.round, plan)
+}
+
+// Whether the `count` turns before `end` were all lapses.
+spec fn has_lapses_before(turns: [Turn], end: Int, count: Int) -> Bool {
+  0 <= count <= end <= turns.size and every i in end - count..end { is_lapse(turns[i]) }
+}
+
+// This holds however the turns go on, so a retired copy never returns.
+pub proof fn retired_exactly_after_lapses_in_a_row(name: Name, turns: [Turn], plan: Plan) {
+  claim (member_after_all(name, turns, plan).retired_in is not none)
+    == (plan.retire_after is some(limit)
+      and any end in 0..=turns.size { has_lapses_before(turns, end, limit) })
+
+  if turns.size > 0 {
+    retired_exactly_after_lapses_in_a_row(name, turns[..turns.size - 1], plan)
+    counts_lapses_since_last_match(name, turns[..turns.size - 1], plan)
+  }
+}
+
+proof fn counts_lapses_since_last_match(name: Name, turns: [Turn], plan: Plan) {
+  spec member = member_after_all(name, turns, plan)
+  spec lapses = member.lapses_in_a_row else 0
+  claim if plan.retire_after is some(limit) and member.retired_in is none {
+    lapses < limit
+      and has_lapses_before(turns, turns.size, lapses)
+      and (lapses == turns.size or not is_lapse(turns[turns.size - 1 - lapses]))
+  }
+
+  if turns.size > 0 {
+    counts_lapses_since_last_match(name, turns[..turns.size - 1], plan)
   }
 }
 

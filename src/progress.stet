@@ -1,6 +1,6 @@
 // Where a run stands. Nothing here is saved: every wrapper works it out from the plan and the
 // sealed decisions, so a restarted one comes to the same answer as those that never stopped.
-import ./ballots { Member, is_majority }
+import ./ballots { Ballot, Member, is_majority }
 import ./decision { Decision }
 import ./digest { Digest }
 import ./plan { Name, Plan, Positive }
@@ -25,10 +25,20 @@ pub type Progress {
     member.retired_in is none or member.probation_left == @plan.probation
   }
 
+  // Retirements never leave too few copies for a majority.
+  claim 2 * @members.count(member => member.retired_in is none) > @members.size
+
+  // Without a limit, a standing is just what the decisions of older runs hold.
+  claim if @plan.retire_after is none {
+    every member in @members { member.lapses_in_a_row is none and member.retired_in is none }
+  }
+
 pub fn Progress.new(plan: Plan) -> Progress {
   claim result.plan == plan
   claim result.phase == Phase.open(1) and result.agreed.state == plan.initial_state
-  claim every member in result.members { member.probation_left == 0 }
+  claim every member in result.members {
+    member.probation_left == 0 and member.lapses_in_a_row is none and member.retired_in is none
+  }
 
   Progress {
     plan,
@@ -39,6 +49,8 @@ pub fn Progress.new(plan: Plan) -> Progress {
 }
 
 pub fn Progress.member(self, name: Name) -> read Member {
+  claim result.name == name and @members.has(result)
+
   @members.first_where(member => member.name == name) else panic("it's on the roster")
 }
 
@@ -79,6 +91,17 @@ pub fn Progress.advance(edit self, decision: Decision) -> Bool {
     }
   }
 
+  // A copy that agrees in time is never retired for that round, and a retired one stays as it is.
+  claim if result and decision.outcome is :agreed(state) {
+    every i, ballot in decision.ballots {
+      if ballot.member.retired_in is not none {
+        @members[i] == ballot.member
+      } else if ballot.vote is some(:output(own)) and own == state {
+        @members[i].retired_in is none
+      }
+    }
+  }
+
   round = decision.round
   if @phase != Phase.open(round) { return false }
   if decision.ballots.map(ballot => ballot.member) != @members { return false }
@@ -87,10 +110,18 @@ pub fn Progress.advance(edit self, decision: Decision) -> Bool {
     :halted => @phase = :halted(round)
     :agreed(state) => {
       @members = decision.ballots.map(ballot => member_after(ballot, state, round, @plan))
+      proof backers_remain(decision.ballots, state, @members)
       @agreed = Agreed { state, source: :posted(round, decision.backers()) }
       @phase = if round < @plan.rounds { :open(round + 1) } else { :complete }
     }
   }
 
   true
+}
+
+proof fn backers_remain(cast: [Ballot], state: Digest, members: [Member]) {
+  require is_majority(cast, state) and members.size == cast.size
+  require every i, ballot in cast { not ballot.backs(state) or members[i].retired_in is none }
+
+  claim 2 * members.count(member => member.retired_in is none) > members.size
 }

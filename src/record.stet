@@ -64,6 +64,8 @@ fn print_open(run: RunFolder, round: Int, members: [Member]) {
     }
   }
 
+  claim before open_line(member, _, _, _) { member.retired_in is none }
+
   Console.print("round {round}: not decided yet")
   var votes = List<(Member, Posting)>()
   for member in members {

@@ -43,11 +43,15 @@ pub fn take_part(run: RunFolder, name: Name, calculation: Step) -> Ending {
     every RunFolder.follow returned found { found?.outcome is not some(:halted) }
   }
 
+  // A retired copy plays no more rounds.
+  claim before Wrapper.play(_, _, standing) { standing.member(name).retired_in is none }
+
   wrapper = Wrapper { run, step: calculation, lock: run.join(name) }
   var latest = Progress(run.plan)
   while latest.phase is :open(round) {
     invariant latest.phase is :halted(_)
       or every RunFolder.follow returned found { found?.outcome is not some(:halted) }
+    invariant latest.member(name).retired_in is none
 
     if run.follow(edit latest) is some(sealed) {
       Console.print(record.own_line(sealed, name, run.plan))
@@ -230,6 +234,11 @@ fn Wrapper.look_at(self, round: Positive, edit seat: Seat) {
     after RunFolder.is_running(_, name) returned _ {
       RunFolder.posting(_, round, name) returned seat.posting
     }
+  }
+
+  // Nothing that a retired copy leaves in the folder can slow a round down, or stop it.
+  claim if old seat.member.retired_in is not none {
+    succeeds and RunFolder.posting never called and RunFolder.is_running never called
   }
 
   if seat.is_read() or seat.member.is_retired() { return }
