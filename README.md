@@ -1,6 +1,6 @@
 # Three Copies Take a Vote
 
-`vote` is for rehearsing fault handling on one Linux machine. Separately started wrappers run the same step each round, and post their outputs in that round's folder. Any wrapper that sees a majority of the full roster seals the decision. A copy that dissents, fails or is late reloads the agreed state and serves a probation. Without a majority, the run halts.
+`vote` is for rehearsing fault handling on one Linux machine. Separately started wrappers run the same step each round, and post their outputs in that round's folder. Any wrapper that sees a majority of the full roster seals the decision. A copy that dissents, fails or is late reloads the agreed state and serves a probation, and one that keeps doing so can be retired. Without a majority, the run halts.
 
 ## Try it
 
@@ -23,7 +23,7 @@ A bit of gamma's output flips in round 2, so it prints:
 
 `./vote record demo` then prints every copy's votes, exclusions and returns, and `./vote state demo` prints the latest agreed state. Both also work during a run, and the record marks a vote that's late or on probation even while its round is open. With a slower step, try `kill -STOP` or `kill -KILL` on a wrapper, and then continue or restart it.
 
-`run`, `record`, `report` and `state` exit with 0 if the run is complete, 1 if it has halted, 2 for an error, and 3 if it's still undecided. `init` takes a new folder or an empty one, such as `.`, and `./vote init --help` lists its options.
+`run`, `record`, `report` and `state` exit with 0 if the run is complete, 1 if it has halted, 2 for an error, and 3 if it's still undecided. A retired copy's `run` exits with 4. `init` takes a new folder or an empty one, such as `.`, and `./vote init --help` lists its options.
 
 ## A planned rehearsal
 
@@ -64,11 +64,39 @@ A step's own failure is posted as usual, except that `late` delays it and `silen
 
 `report` covers the decided rounds, changes nothing, and works during a run. It lists each played fault, and each other lapse as an `UNPLANNED` dissent, failure or absence. An unreadable vote is a failure, and nobody dissents in a halted round. The verdict is the first of these that applies:
 - `run halted`, in a halted round.
-- `outvoted`, with the copy's next return, if its vote isn't the agreed state.
+- `outvoted`, with the copy's next return or else its retirement, if its vote isn't the agreed state.
 - `no effect`, if a copy with no fault planned in that round cast the same vote in time, on probation or not.
 - `GOT THROUGH`.
 
 A copy has backed the rounds whose majority included its vote. The total of planned faults is for the whole run, with one for each round of a range.
+
+## Retiring a copy
+
+A copy that's broken for good stays on probation, and if it hangs, every round waits out its deadline. `init --retire-after N` retires a copy once it has lapsed in N agreed rounds in a row, planned or not. N is a whole number of at least 1. Posting the agreed output in time starts the count again, even on probation, and a halted round retires nobody. Without the option, no copy is ever retired.
+
+    echo '2-10 gamma silent' > broken
+    ./vote init short alpha beta gamma --rounds 10 --retire-after 2 --deadline 1s --state seed --faults broken
+    ./vote run short alpha -- ../examples/attitude.sh > /dev/null &
+    ./vote run short beta -- ../examples/attitude.sh > /dev/null &
+    ./vote run short gamma -- ../examples/attitude.sh
+
+This run waits out two deadlines, and not nine. Gamma's wrapper ends with these lines, the second on standard error, and exits with 4. It does the same if it's restarted.
+
+    round 3: 2 of 3 agreed on b20250bab495; gamma (on probation, not counted) cast no vote in time: RETIRED [planned: silent]
+    vote: gamma was retired in round 3
+
+A retired copy never returns. No later round waits for it, counts a vote from it or lists it in the record, and a headline counts only the others, as in `2 of 2 agreed`. **A majority is still more than half of the full roster.** So with two of five copies retired, all three others have to agree.
+
+Once the others have finished, `./vote report short` prints:
+
+    round 2: gamma silent: outvoted, retired in round 3
+    round 3: gamma silent: outvoted, retired in round 3
+    alpha: backed 10 of 10, excluded 0
+    beta: backed 10 of 10, excluded 0
+    gamma: backed 1 of 10, excluded 1, retired in round 3
+    played 2 of 9 planned faults
+
+A retirement isn't counted as an exclusion. Faults that were planned for the copy in later rounds stay in the total, but aren't played.
 
 ## The step
 
@@ -78,7 +106,7 @@ Its output is held in memory, so it has a limit: 67,108,864 bytes, or twice the 
 
 ## A round
 
-The first wrapper to reach a round sets its deadline, 5 s later by default. Round 1 gets a minute more, for starting the others. The round is sealed when everyone has voted or the deadline passes.
+The first wrapper to reach a round sets its deadline, 5 s later by default. Round 1 gets a minute more, for starting the others. The round is sealed when everyone who isn't retired has voted or the deadline passes.
 
     demo/plan.json, initial-state     fixed by init
     demo/wrappers/NAME.lock           locked for as long as that copy's wrapper lives
@@ -93,23 +121,25 @@ Steps may misbehave, and wrappers may die or freeze. But all run as one user on 
 ## What's proved, and what isn't
 
 Proved, given the votes and times that a wrapper has read:
-- A state is agreed exactly when more than half of the full roster posted it before the deadline and not on probation. Otherwise the round halts. So late votes and votes on probation can't change the outcome. Outputs count as identical if their SHA-256 is.
+- A state is agreed exactly when more than half of the full roster posted it before the deadline, and were neither on probation nor retired. Otherwise the round halts. So late votes, votes on probation and a retired copy's votes can't change the outcome. Outputs count as identical if their SHA-256 is.
 - Two different outputs can't both have a majority.
-- A decision holds every vote that came in time, and no other.
+- A decision holds every vote that came in time, and no other. A retired copy's is never read.
 - A round is only sealed with an unreadable vote if nothing that the vote might hold could change the outcome.
-- No decision is accepted after a halt, out of order, or for a different roster or standing. A wrapper that has read a halt plays no more rounds.
+- No decision is accepted after a halt, out of order, or for a different roster or standing. A wrapper that has read a halt, or its own retirement, plays no more rounds.
 - In the record of an open round, the line for a vote on probation says first that it's not counted, and the line for any other late vote says first that none was cast in time.
-- By the probation rule, a copy counts exactly when it hasn't lapsed in the last `--probation` rounds. Each agreed round applies that rule to every copy, and a halted round changes nobody's standing.
-- These rules for outcomes, exclusions and returns go by the votes alone, so they're the same whether or not faults were planned.
+- By the probation rule, a copy counts exactly when it hasn't lapsed in the last `--probation` rounds. Each agreed round applies that rule to every copy that isn't retired, and a halted round changes nobody's standing.
+- A copy is retired exactly when it has lapsed in `--retire-after` agreed rounds in a row, and never without that option. It then stays retired, whatever it posts. More than half of the roster always remains.
+- A round is due to be sealed as soon as every copy that isn't retired has cast a vote that can be read.
+- These rules for outcomes, exclusions, returns and retirements go by the votes alone, so they're the same whether or not faults were planned.
 - A copy has a fault in just the rounds that the saved plan gives it. Reading the file of faults, and refusing a bad one, are only tested.
 - `flip` inverts that one bit of an output, or fails if there's none. `stuck` gives the step's state, `crash` the planned failure and `silent` nothing. Only `silent` changes a step's own failure.
-- A round's findings for the report are exactly its lapses and played faults. A vote is found to be outvoted exactly if a state was agreed and the vote isn't that state, and to have had no effect only if a copy with no planned fault cast the agreed state.
+- A round's findings for the report are exactly the lapses and played faults of the copies that weren't retired before it. A vote is found to be outvoted exactly if a state was agreed and the vote isn't that state, and to have had no effect only if a copy with no planned fault cast the agreed state.
 
 Proved of the calls that the program makes, whatever the disk and the clock answer:
-- The plan that `init` saves has the roster, rounds, probation and times that it was given, and the faults that it read, or none without `--faults`. That they read back the same is only tested.
+- The plan that `init` saves has the roster, rounds, probation, `--retire-after` and times that it was given, and the faults that it read, or none without `--faults`. That they read back the same is only tested.
 - In a folder that's already there, `init` only gives the plan its name once it and the initial state are written and synced. It only clears away an unfinished `init` if its listing shows that one's draft, and nothing else but an initial state.
 - A wrapper closes a round and judges its votes by the deadline that it read, and gives its step all the time until then. Setting, saving and reading that deadline are only tested.
-- A round is only sealed with a copy's vote still missing or unreadable if a look that began after the deadline found it so, or if the copy is on probation and was found dead before the look. Telling whether it's dead is only tested.
+- A round is only sealed with a copy's vote still missing or unreadable if a look that began after the deadline found it so, or if the copy is on probation and was found dead before the look, or if it's retired. Telling whether it's dead is only tested. A sealer's look at a retired copy reads neither its vote nor its lock.
 - A vote's time is a ctime that's taken after its bytes have been read. A sealer never takes a read error for a missing vote. That the time and the hash are those of the vote's own file is only tested.
 - A wrapper only posts a vote if it had saved it before the deadline, or has seen it dated at or after the deadline. That the posted file then shows such a time is only tested. NOTES.md says when a vote that's a few milliseconds late can still count.
 - Every step is run with the limit on output that's given above, or else with `--max-output`. That it's killed at that limit, and that the others carry on, is only tested.
@@ -118,8 +148,8 @@ Proved of the calls that the program makes, whatever the disk and the clock answ
 - Each of a round's files is written whole and synced before it gets its name, by an exclusive rename, and all the sealers of a round try for the same name.
 - A wrapper only announces a decision that it has read back, and it first syncs that round's folder unless the next round has begun. Telling whether it has is only tested.
 - A round isn't played again because its decision is damaged or can't be read.
-- `record` passes over no decision that it reads, prints as many ballots as each has, and lists every vote that it finds in the open round, judged by a deadline that it reads after the votes. That it uses each copy's present standing is only tested.
-- `report` prints a line for every finding in every decision that it reads, and writes no file. The line's cause and wording, the round of a return, and the totals are only tested.
+- `record` passes over no decision that it reads, prints as many ballots as each has for copies that weren't yet retired, and lists every vote that it finds from the remaining copies in the open round, judged by a deadline that it reads after the votes. That it uses each copy's present standing is only tested.
+- `report` prints a line for every finding in every decision that it reads, and writes no file. The line's cause and wording, the round of a return or a retirement, and the totals are only tested.
 
 Checked on every call:
 - A step is given only bytes whose SHA-256 is the agreed one.
@@ -130,6 +160,7 @@ Only tested, besides what's named above:
 - A new run appears whole or not at all, and exactly one of several racing `init`s succeeds. An empty folder is filled where it is, and any other is left alone.
 - Unreadable files and junk in the place of one copy's vote or lock don't stop a majority of the others. A wrapper stops reading a huge vote once the round is sealed, so it keeps its time for the next.
 - A run gets anywhere at all: steps are started and stopped, and rounds are sealed.
-- Reading the command line, with its defaults, and the rest of the wording of all that's printed, including a halt and the record's votes, exclusions, returns and marks.
+- Reading the command line, with its defaults, and the rest of the wording of all that's printed, including a halt and the record's votes, exclusions, returns, retirements and marks.
+- A retired copy's wrapper exits with 4.
 
 The tests run real wrappers on a simulated machine with injected faults, hold one up at each file operation while votes arrive or change, compare generated runs with a model, and send real signals to the built program.
