@@ -120,36 +120,38 @@ Steps may misbehave, and wrappers may die or freeze. But all run as one user on 
 
 ## What's proved, and what isn't
 
+The proofs are about what one process does with the files that it reads. They don't show that those files all belong to one run. So stop a run's wrappers before you empty its folder for a new run, or they may vote in that one (REVIEWS.md, bug 1).
+
 Proved, given the votes and times that a wrapper has read:
 - A state is agreed exactly when more than half of the full roster posted it before the deadline, and were neither on probation nor retired. Otherwise the round halts. So late votes, votes on probation and a retired copy's votes can't change the outcome. Outputs count as identical if their SHA-256 is.
 - Two different outputs can't both have a majority.
-- A decision holds every vote that came in time, and no other. A retired copy's is never read.
+- A decision holds every vote that came in time, and no other, from the copies that aren't retired.
 - A round is only sealed with an unreadable vote if nothing that the vote might hold could change the outcome.
-- No decision is accepted after a halt, out of order, or for a different roster or standing. A wrapper that has read a halt, or its own retirement, plays no more rounds.
+- A decision is refused if it comes after a halt or out of order, or is wrong about the roster or who is on probation or retired. A wrapper that has read a halt, or its own retirement, plays no more rounds.
 - In the record of an open round, the line for a vote on probation says first that it's not counted, and the line for any other late vote says first that none was cast in time.
-- By the probation rule, a copy counts exactly when it hasn't lapsed in the last `--probation` rounds. Each agreed round applies that rule to every copy that isn't retired, and a halted round changes nobody's standing.
+- A copy that isn't retired counts exactly when it hasn't lapsed in the last `--probation` rounds. A lapse is an agreed round in which it didn't post the agreed output in time. A halted round excludes, returns and retires nobody.
 - A copy is retired exactly when it has lapsed in `--retire-after` agreed rounds in a row, and never without that option. It then stays retired, whatever it posts. More than half of the roster always remains.
-- A round is due to be sealed as soon as every copy that isn't retired has cast a vote that can be read.
+- A round may be sealed as soon as every copy that isn't retired has cast a vote that can be read. That wrappers then seal it without waiting for the deadline is only tested.
 - These rules for outcomes, exclusions, returns and retirements go by the votes alone, so they're the same whether or not faults were planned.
 - A copy has a fault in just the rounds that the saved plan gives it. Reading the file of faults, and refusing a bad one, are only tested.
-- `flip` inverts that one bit of an output, or fails if there's none. `stuck` gives the step's state, `crash` the planned failure and `silent` nothing. Only `silent` changes a step's own failure.
-- A round's findings for the report are exactly the lapses and played faults of the copies that weren't retired before it. A vote is found to be outvoted exactly if a state was agreed and the vote isn't that state, and to have had no effect only if a copy with no planned fault cast the agreed state.
+- `flip` inverts that one bit of an output, or fails if there's none. `stuck` gives the state that the step was given, `crash` the planned failure and `silent` nothing. Only `silent` changes a step's own failure.
+- For each round, the report picks out exactly the copies that played a fault, failed, dissented or cast no vote in time, unless they were already retired. The verdict is `outvoted` exactly if a state was agreed and the copy's vote isn't that state. It's `no effect` only if a copy with no planned fault voted for the agreed state. The verdicts `GOT THROUGH` and `run halted` are only tested.
 
 Proved of the calls that the program makes, whatever the disk and the clock answer:
 - The plan that `init` saves has the roster, rounds, probation, `--retire-after` and times that it was given, and the faults that it read, or none without `--faults`. That they read back the same is only tested.
-- In a folder that's already there, `init` only gives the plan its name once it and the initial state are written and synced. It only clears away an unfinished `init` if its listing shows that one's draft, and nothing else but an initial state.
+- In a folder that's already there, plan.json only appears once `init` has written and synced both the plan and the initial state. `init` only removes files there if it found an unfinished `init`'s draft, and nothing else but an initial state.
 - A wrapper closes a round and judges its votes by the deadline that it read, and gives its step all the time until then. Setting, saving and reading that deadline are only tested.
-- A round is only sealed with a copy's vote still missing or unreadable if a look that began after the deadline found it so, or if the copy is on probation and was found dead before the look, or if it's retired. Telling whether it's dead is only tested. A sealer's look at a retired copy reads neither its vote nor its lock.
-- A vote's time is a ctime that's taken after its bytes have been read. A sealer never takes a read error for a missing vote. That the time and the hash are those of the vote's own file is only tested.
-- A wrapper only posts a vote if it had saved it before the deadline, or has seen it dated at or after the deadline. That the posted file then shows such a time is only tested. NOTES.md says when a vote that's a few milliseconds late can still count.
+- A wrapper only seals a round without a copy's vote if it looked after the deadline and found none that it could read, or if the copy is retired, or is on probation and was found dead before the wrapper looked. It never reads a retired copy's vote or lock. Finding a vote that's there, and telling whether a copy is dead, are only tested.
+- A vote's time is a file's time of last change (ctime), taken after the vote has been read. A wrapper that seals a round never takes a read error for a missing vote. That the time and the hash are those of the vote's own file is only tested.
+- If a wrapper saves its vote after the deadline, it only posts it once it has seen that the file's time is too late to count. That the posted file keeps such a time is only tested. NOTES.md says when a vote that's a few milliseconds late can still count.
 - Every step is run with the limit on output that's given above, or else with `--max-output`. That it's killed at that limit, and that the others carry on, is only tested.
-- A wrapper only runs its step if it found no vote of its own in the round. It posts exactly what the step printed, unless a fault is planned for that copy in that round, and then it posts what that fault makes of it.
+- A wrapper only runs its step if it found no vote of its own in the round. Any output that it posts is exactly what the step printed, or what the fault planned for that copy and round makes of it. That a sound step isn't taken to have failed is only tested.
 - A planned `late` vote is only posted once it has been seen dated at or after the deadline, or its round has been sealed. No other vote is held back. That it comes soon after, and takes no time from the next round, is only tested.
 - Each of a round's files is written whole and synced before it gets its name, by an exclusive rename, and all the sealers of a round try for the same name.
 - A wrapper only announces a decision that it has read back, and it first syncs that round's folder unless the next round has begun. Telling whether it has is only tested.
-- A round isn't played again because its decision is damaged or can't be read.
-- `record` passes over no decision that it reads, prints as many ballots as each has for copies that weren't yet retired, and lists every vote that it finds from the remaining copies in the open round, judged by a deadline that it reads after the votes. That it uses each copy's present standing is only tested.
-- `report` prints a line for every finding in every decision that it reads, and writes no file. The line's cause and wording, the round of a return or a retirement, and the totals are only tested.
+- A round isn't played again because its decision is damaged or can't be read. Noticing a deleted decision is only tested, and only works while the next round's folder is there (REVIEWS.md, bug 2).
+- For every decision that it reads, `record` prints one line, and one more for each copy that wasn't yet retired. In the open round it lists every vote that it finds from the remaining copies, judged by a deadline that it reads after the votes. That it knows who is on probation in that round is only tested.
+- For every decision that it reads, `report` prints a line for each copy that's picked out as above. It writes no file. The line's cause and wording, the round of a return or a retirement, and the totals are only tested.
 
 Checked on every call:
 - A step is given only bytes whose SHA-256 is the agreed one.
@@ -160,6 +162,7 @@ Only tested, besides what's named above:
 - A new run appears whole or not at all, and exactly one of several racing `init`s succeeds. An empty folder is filled where it is, and any other is left alone.
 - Unreadable files and junk in the place of one copy's vote or lock don't stop a majority of the others. A wrapper stops reading a huge vote once the round is sealed, so it keeps its time for the next.
 - A run gets anywhere at all: steps are started and stopped, and rounds are sealed.
+- `record`, `report` and `state` read on to the latest decision.
 - Reading the command line, with its defaults, and the rest of the wording of all that's printed, including a halt and the record's votes, exclusions, returns, retirements and marks.
 - A retired copy's wrapper exits with 4.
 
