@@ -55,3 +55,55 @@ README.md or NOTES.md names each of these. Each was seen, and could hurt a user.
 - **Deleting the latest decision isn't noticed.** After that and a `chmod -R`, an agreed round was decided again as a halt.
 - **A round's time runs while nobody is up.** A run halts for good if all its wrappers are stopped mid-step for longer than the deadline, or if one mistyped `run` opens round 1 and the others start too late.
 - **A step can write any copy's vote.** One step that wrote the other two's files got `3 of 3 agreed` with no other wrapper running. One on probation that left a sparse 30 GB file as its own vote held up a round of 1 s for over 35 s, though the others then carried on.
+
+## 2027-01-08, a second review, at 83183d2
+
+Two more bugs, numbered on from those above, which are still open. Both depend on timing, and put out copies that did nothing wrong. No wrong state was ever agreed.
+
+Tried, with the built program:
+- About 3,000 kills and restarts of wrappers at random moments, and 570 short freezes. None cost a vote.
+- 229 kills and freezes that lasted about a deadline, with `record`, `report` and `state` running between them. Every ballot of those 1,213 rounds matched its file's time.
+- A run of 12,000 rounds, with no growth in memory or open files, and a roster of 200.
+- Runs made by two earlier versions, and played by old and new wrappers together.
+- Odd arguments, names, paths, umasks and files of faults, deadlines of thousands of years, and a seed from a slow pipe.
+- Closed standard streams, a slow terminal, a limit on file size, and steps that signal their own group or parent.
+- A restart while a round is being sealed, and a run that's renamed while it plays.
+
+### Bug 3: a restarted copy is retired, though it posted the agreed output before both the deadline and the seal
+
+Copy a is on probation and down. It's restarted during a round with large outputs, which are within the default limit.
+
+    printf '#!/bin/sh\n[ $VOTE_ROUND = 1 ] || head -c 60000000 /dev/zero\n' > big; chmod +x big
+    echo '1 a crash' > faults
+    vote init q a b c d e f g --rounds 2 --deadline 20s --retire-after 2 --faults faults
+    timeout 0.5 vote run q a ./big
+    for c in b c d e f g; do vote run q $c ./big > /dev/null & done
+    until [ -e q/round-000002/b.output ]; do sleep 0.01; done
+    vote run q a ./big; wait
+    stat -c '%z %n' q/round-000002/a.output q/round-000002/decision.json
+
+**Right:** `a (on probation, not counted) voted 1dd28892ddb4: 2 rounds to serve`, whenever a.output is older than decision.json. A copy that agrees in time "is never excluded or retired" (NOTES.md, rule 5), and the ticket says that posting the agreed output in time starts the count again. README.md's proved rule lets a sealer go without a copy that it once found dead, so it's weaker than rule 5.
+
+**Seen:** a exits with 4, in 11 tries of 14. Its vote was in place 19 s before the deadline, and 0.14 to 0.42 s before the seal. The record says `cast no vote in time: RETIRED [late: voted 1dd28892ddb4]`, and the report says `UNPLANNED absence`. With a last in the roster, and all else the same, it wasn't retired in any of ten tries. It also happened with five copies, by up to 0.05 s.
+
+### Bug 4: a sound run halts if it's moved aside and another run takes its name
+
+A user moves a run aside to let it finish, and starts the next under the same name. The step takes 0.8 s in odd rounds, of the 1 s that's allowed.
+
+    printf '#!/bin/sh\n[ $((VOTE_ROUND %% 2)) = 0 ] || sleep 0.8\ncat\n' > uneven; chmod +x uneven
+    start() { for c in a b c; do vote run r $c "$1" > /dev/null & done; }
+    vote init r a b c --rounds 6 --deadline 1s; start ./uneven; sleep 0.3
+    mv r old; vote init r a b c --rounds 6; start cat
+    wait; vote record old
+
+**Right:** `3 of 3 agreed` in every round, or an error. No copy is faulty, and none of the run's files was changed. It ended with `3 of 3` in all 18 tries in which the run wasn't moved, was only moved, or was moved while the new run had another name.
+
+**Seen:** the moved run halted for good in seven tries of ten, as with `round 3: HALTED`, where b and c `cast no vote in time`. In one other, a sound copy was excluded. Nothing names the cause, and the new run is unharmed. Pointing a run's link at another, finished run, by `ln -sfn`, also halted two runs of six.
+
+### For the owner to decide
+
+Each was seen, and could hurt a user.
+- **In a long run, a copy can be retired while it catches up.** One was killed after 12,395 rounds and restarted at once, with `--deadline 1s --retire-after 2`. It was retired before it had printed the earlier rounds again. That took 6 s, though only 0.3 to 1 s on later tries.
+- **A step's standard error has no limit.** `yes >&2` wrote 1.4 GB to its wrapper's log in a round of 1 s, so it could fill the disk that the sound copies share.
+- **On a terminal with `stty tostop`, a sound step fails if it writes to standard error,** even with its wrapper in the foreground. The vote is `failed (it tried to use the terminal)`, which isn't among the failures that NOTES.md lists.
+- **Deleting a live wrapper's lock file isn't noticed.** After `rm wrappers/*.lock`, as one might do to clear a stale lock, a sound copy on probation was no longer waited for, and was retired.
