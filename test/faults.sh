@@ -3,8 +3,6 @@
 set -eu
 . "$(dirname "$0")/helpers.sh"
 
-wait_for() { timeout 30 sh -c 'until [ -e "$0" ]; do sleep 0.02; done' "$1" || fail "no $1"; }
-
 # The step counts. It first runs the file NAME.ROUND, if there is one.
 cat > step <<'END'
 if [ -e "$VOTE_COPY.$VOTE_ROUND" ]; then . "./$VOTE_COPY.$VOTE_ROUND"; fi

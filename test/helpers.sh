@@ -13,3 +13,5 @@ expect_exit() {
 }
 
 expect_output() { [ "$(cat out)" = "$1" ] || fail "expected '$1', but got: $(cat out)"; }
+
+wait_for() { timeout 30 sh -c 'until [ -e "$0" ]; do sleep 0.02; done' "$1" || fail "no $1"; }
