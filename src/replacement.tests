@@ -1,0 +1,67 @@
+// Another run takes the place of one whose wrappers are still alive.
+import io
+import sim
+import server/scenarios { main_host, run_command, wait }
+import ./rehearsal { start_copy, tamper, with_init }
+
+with scenarios
+
+const options = "--rounds 2 --deadline 400ms --start-within 0s"
+
+// Every name in the run's folder, with enough to tell whether its file has been touched.
+fn files_of_run() -> Map<Text, io.Stat> {
+  main_host().run_function(() => {
+    found = io.walk("run", _ => true) catch _ { panic("the disk works") }
+    Map.of(found, entry => (entry.name, entry.stat))
+  })
+}
+
+// Leaves a new run in the same folder, which hasn't begun, is in its first round or is over.
+fn start_again(roster: Str) {
+  tamper(() => {
+    for name in io.list_names("run") { io.remove_tree("run/{name}") }
+  })
+
+  expect run_command("init run {roster} {options} --state seed").exit_code == 0
+  played: Duration = each(none, 100ms, 5s) else return
+  successor = start_copy("a", "100")
+  wait(played)
+  successor.signal(:kill)
+  wait(100ms)
+}
+
+test "wherever a wrapper is frozen, it leaves alone a new run with the same options and seed" {
+  set_time_limit(120s)
+
+  // Alone on the roster it would agree, and as one of three it would halt the run.
+  (roster, rounds, own_code) = each(("a", 2, 0), ("a b c", 1, 1))
+  with_init("{roster} {options}", () => {
+    operation = each(1..=300)
+    leftover = start_copy("a")
+    (exit_code, meanwhile) = sim.pause_at_file_operation(
+      operation,
+      1m,
+      () => leftover.wait_for_exit(2m),
+      _ => {
+        old_run = files_of_run()
+        start_again(roster)
+        (old_run, files_of_run())
+      },
+    )
+
+    (old_run, new_run) = meanwhile else return
+    expect operation < 300  // So no operation was left out.
+
+    // Until it has made this folder, it may yet join the new run.
+    if not old_run.has("wrappers") { return }
+
+    expect files_of_run() == new_run
+    announced = leftover.stdout().lines().size
+    expect announced <= old_run.count((name, _) => name.ends_with("decision.json"))
+    if announced == rounds {
+      expect exit_code == own_code
+    } else {
+      expect exit_code == 2 and leftover.stderr().contains("replaced")
+    }
+  })
+}
