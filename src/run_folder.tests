@@ -67,6 +67,8 @@ test "the first deadline, vote and seal stand" {
 }
 
 test "a vote outlasts a power cut, with its time, and no draft is left" {
+  // The disk's clock may tick between saving the draft and renaming it.
+  _ = tasks.sleep(1ms * each(0..10))
   posted = two_votes_in().posting(1, "b") else panic("b has voted")
   Disk.restart(each(0..10))
   expect open_to_read("run").posting(1, "b") == posted
