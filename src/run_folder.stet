@@ -167,6 +167,7 @@ fn RunFolder.publish(
     return @folder.remove(draft, durable: false)
   }
 
+  if deadline is not none { @folder.sync(file) }  // The rename gave the vote its time.
   @folder.sync(round_folder(round))
   @folder.sync(presence.locks_folder)  // Or a power cut could leave the draft as a second name.
 }
