@@ -18,6 +18,7 @@
 12. The report leaves out no lapse or played fault, and never says `outvoted` of a vote that is the agreed state. A copy has neither after the round that retires it.
 13. With `--retire-after N`, a copy is retired exactly when it has lapsed in N agreed rounds in a row, and it never returns. Without it, no copy is ever retired.
 14. No later round waits for a retired copy, or counts a vote from it.
+15. A wrapper votes and seals only in the run that it joined, and announces no other run's decisions.
 
 ## Other rules that a user would notice
 - A vote is late unless it comes before its round's deadline. A majority is only sealed once everyone who isn't retired has voted or the deadline has passed.
@@ -41,6 +42,7 @@
 - A vote that's there but can't be read is waited for as a missing one is. If that's still so at the deadline, and the others have a majority without it, its copy is excluded, even if its output was right. If it would count, and there's no majority without it, the wrapper exits with 2 and leaves the round undecided. So does one that can't tell whether a vote is there.
 - A damaged decision, or one that's missing before a later round, is an error, and is never decided again. A damaged output is passed over while another backer's is intact, and the record flags it.
 - Deleting the latest decision isn't noticed, since only a later round shows that it existed. The round is decided again from its votes, and may halt if they've been dated anew.
+- A run is known by its plan.json. Removing that file, changing what it holds or putting another in its place, as some editors do, counts as replacing the run. Touching it or changing its mode doesn't. A wrapper whose step is running only notices once that step has ended.
 - A wrapper whose own output is lost, as to a full disk, keeps voting, and exits with 2 at the end, even if it's retired. A closed pipe, as after `| head`, ends `run`, `record` or `report` with 141.
 - `init` needs a new or empty folder, in one that exists. An empty one gets the run itself, however it's named, even by a link. One that isn't empty, or that another `init` is filling, is refused with "it already exists" and left as it was.
 - An `init` that's killed while it fills a folder may leave .unfinished-vote-init there, with or without initial-state. That isn't a run, and the next `init` clears it away if the folder holds nothing else.

@@ -22,6 +22,7 @@ claim never uses files except [
   io.Folder.sync,
   run_folder.create,
   presence.acquire,
+  RunFolder.add_round_folder,
   RunFolder.publish,
 ]
 
@@ -144,7 +145,13 @@ fn perform(action: Action) -> u8 {
         max_output_bytes: options.max_output,
       }
 
-      match wrapper.take_part(run_folder.open_to_edit(folder.path()), name, calculation) {
+      run = run_folder.open_to_edit(folder.path())
+      ending = wrapper.take_part(run, name, calculation) catch e {
+        run.check_not_replaced()  // That's the real cause of any other error.
+        fail e
+      }
+
+      match ending {
         :run_over(phase) => conclude(phase)
         :retired(round) => {
           flush_output()

@@ -7,13 +7,16 @@ import ./plan { Name }
 pub const locks_folder = "wrappers"
 
 // The right to act as one copy, which only one process has at a time.
-pub type CopyLock { pub readonly name: Name, _file: io.File }
+//
+// All that the holder adds to a run begins as a draft in `folder`, which is kept open. Once that
+// has been removed with its run, nothing can be drafted, even if a new run has one of that name.
+pub type CopyLock { pub readonly name: Name, pub readonly folder: io.Folder, _file: io.File }
 
-pub fn acquire(run: io.Folder, name: Name) -> CopyLock {
-  run.make_folders(locks_folder)
-  file = run.open_to_write(lock_file(name))
+// `folder` is a run's `locks_folder`.
+pub fn acquire(take folder: io.Folder, name: Name) -> CopyLock {
+  file = folder.open_to_write(lock_file(name))
   match Disk.lock(file.handle, 0, 1, :exclusive) {
-    :done => CopyLock { name, _file: file }
+    :done => CopyLock { name, folder, _file: file }
     :failed(:busy) => fail error.other("a wrapper for {name} is already running")
     :failed(reason) => fail file.error(reason)
   }
@@ -21,7 +24,10 @@ pub fn acquire(run: io.Folder, name: Name) -> CopyLock {
 
 // This only asks, and takes no lock, so it can't keep a wrapper from starting.
 pub fn is_running(run: io.Folder, name: Name) -> Bool {
-  file = run.open(lock_file(name)) catch io.Error { reason: :missing, .. } { return false }
+  file = run.open("{locks_folder}/{lock_file(name)}") catch io.Error { reason: :missing, .. } {
+    return false
+  }
+
   match Disk.is_locked(file.handle, 0, 1) {
     :locked => true
     :unlocked => false
@@ -30,6 +36,6 @@ pub fn is_running(run: io.Folder, name: Name) -> Bool {
 }
 
 // Where the holder writes a file before it's published.
-pub fn CopyLock.draft_file(self) -> Text { "{locks_folder}/{@name}.draft" }
+pub fn CopyLock.draft_file(self) -> Text { "{@name}.draft" }
 
-fn lock_file(name: Name) -> Text { "{locks_folder}/{name}.lock" }
+fn lock_file(name: Name) -> Text { "{name}.lock" }

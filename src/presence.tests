@@ -4,11 +4,12 @@ test "a copy has one wrapper at a time" with Fs, Disk, FileInfo, FileControl = F
   run = io.Folder.open_or_create("run")
   expect not is_running(run, "a")
 
-  held = acquire(run, "a")
+  run.make_folders(locks_folder)
+  held = acquire(run.subfolder(locks_folder), "a")
   expect is_running(run, "a") and not is_running(run, "b")
-  expect acquire(run, "a") fails e and "{e}".contains("already running")
+  expect acquire(run.subfolder(locks_folder), "a") fails e and "{e}".contains("already running")
 
   _ = take held
   expect not is_running(run, "a")
-  expect acquire(run, "a").name == "a"
+  expect acquire(run.subfolder(locks_folder), "a").name == "a"
 }

@@ -1,8 +1,10 @@
 // Another run takes the place of one whose wrappers are still alive.
+import file_details
 import io
 import sim
+import system
 import server/scenarios { main_host, run_command, wait }
-import ./rehearsal { start_copy, tamper, with_init }
+import ./rehearsal { all_exit_with, start_copy, tamper, with_faults, with_init, with_run }
 
 with scenarios
 
@@ -34,7 +36,7 @@ test "wherever a wrapper is frozen, it leaves alone a new run with the same opti
   set_time_limit(120s)
 
   // Alone on the roster it would agree, and as one of three it would halt the run.
-  (roster, rounds, own_code) = each(("a", 2, 0), ("a b c", 1, 1))
+  roster = each("a", "a b c")
   with_init("{roster} {options}", () => {
     operation = each(1..=300)
     leftover = start_copy("a")
@@ -58,10 +60,46 @@ test "wherever a wrapper is frozen, it leaves alone a new run with the same opti
     expect files_of_run() == new_run
     announced = leftover.stdout().lines().size
     expect announced <= old_run.count((name, _) => name.ends_with("decision.json"))
-    if announced == rounds {
-      expect exit_code == own_code
-    } else {
-      expect exit_code == 2 and leftover.stderr().contains("replaced")
-    }
+    expect exit_code == 2 and leftover.stderr().contains("replaced")
+  })
+}
+
+type Way = emptied | removed | contents_moved | plan_overwritten
+
+test "a wrapper that's waiting leaves at once, however the new run came" {
+  with_faults(each("", "1 a late"), 2, () => {
+    a = start_copy("a")
+    wait(1s)
+    expect run_command("init next a b c --rounds 10 --state seed").exit_code == 0
+    way = each(Way.all)
+    tamper(() => {
+      io.make_folders("old")
+      match way {
+        :emptied => for name in io.list_names("run") { io.remove_tree("run/{name}") }
+        :removed => io.remove_tree("run")
+        :contents_moved => for name in io.list_names("run") {
+          io.rename("run/{name}", "old/{name}")
+        }
+        :plan_overwritten => {}
+      }
+
+      io.make_folders("run")
+      plan = io.open_to_write("run/plan.json")
+      plan.resize(0)
+      plan.add(io.read("next/plan.json"))
+    })
+
+    expect a.wait_for_exit(500ms) == 2 and a.stderr().contains("replaced") and a.stdout() == ""
+  })
+}
+
+test "touching the plan or changing its mode makes no new run" {
+  with_run("a", 2, () => {
+    a = start_copy("a", "slow")
+    wait(500ms)
+    now = system.FileTime.of(Clock.now())
+    tamper(() => file_details.set_times("run/plan.json", now, now))
+    tamper(() => file_details.chmod("run/plan.json", 0o400))
+    expect all_exit_with(0, [a])
   })
 }

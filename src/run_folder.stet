@@ -12,13 +12,15 @@ import tasks
 import ./ballots { Posting, Vote }
 import ./decision { Decision }
 import ./digest
+import ./identity { Identity, plan_file }
 import ./plan { Name, Plan }
 import ./presence { CopyLock }
 import ./progress { Agreed, Progress }
 
-const plan_file = "plan.json"
 const plan_draft = ".unfinished-vote-init"
 const initial_state_file = "initial-state"
+const deadline_name = "deadline.json"
+const decision_name = "decision.json"
 
 // A wrapper's reason is one short line. It goes into the decision, which everyone has to read.
 const max_failure_bytes = 4096
@@ -26,7 +28,7 @@ const max_failure_bytes = 4096
 // How often a wrapper that's holding its vote back looks for a seal, or a clock that has been set.
 const hold_interval = 10ms
 
-pub type RunFolder { path: Path, folder: io.Folder, pub readonly plan: Plan }
+pub type RunFolder { path: Path, folder: io.Folder, own: Identity, pub readonly plan: Plan }
 
 // The run appears whole or not at all, in a new folder or an empty one.
 pub fn create(path: Path, plan: Plan, initial_state: [u8]) {
@@ -102,20 +104,43 @@ pub fn open_to_read(path: Path) -> RunFolder { with_plan(path, io.Folder.open_to
 pub fn open_to_edit(path: Path) -> RunFolder { with_plan(path, io.Folder.open_to_edit(path)) }
 
 fn with_plan(path: Path, take folder: io.Folder) -> RunFolder {
-  plan = json.decode_saved<Plan>(folder.read(plan_file)) catch json.Error(e) {
+  (own, saved) = identity.of_run_in(folder)
+  plan = json.decode_saved<Plan>(saved) catch json.Error(e) {
     fail damaged(folder, plan_file, "{e}")
   }
 
-  RunFolder { path, folder, plan }
+  RunFolder { path, folder, own, plan }
 }
 
 fn damaged(folder: io.Folder, file: Str, why: LogLine) -> error.Error {
   error.other("{folder.name_of(file)} is damaged: {why}")
 }
 
+// If this succeeds, all that was read or opened before it belongs to this run.
+pub fn RunFolder.check_not_replaced(self) {
+  if not @own.is_in(@folder) {
+    fail error.other("the run in {@folder.name} has been removed or replaced")
+  }
+}
+
+spec fn are_opened_folders_ours() -> Bool {
+  after io.Folder.subfolder returned _ { Identity.is_in returned true }
+}
+
+// Unlike its name, the open folder can't come to stand for another run's.
+fn RunFolder.subfolder(self, name: Str) -> io.Folder {
+  opened = @folder.subfolder(name)
+  @check_not_replaced()
+  opened
+}
+
 pub fn RunFolder.join(self, name: Name) -> CopyLock {
+  // It never takes a lock in another run.
+  claim before presence.acquire(_, _) { are_opened_folders_ours() }
+
   if not @plan.roster.has(name) { fail error.other("{name} isn't on the roster") }
-  presence.acquire(@folder, name)
+  @folder.make_folders(presence.locks_folder)
+  presence.acquire(@subfolder(presence.locks_folder), name)
 }
 
 // A copy whose lock can't be examined is taken to be running, which at worst costs a wait.
@@ -135,6 +160,7 @@ fn RunFolder.publish(
   is_held: Bool = false,
 ) {
   claim never uses files except [
+    RunFolder.subfolder,
     io.Folder.remove,
     io.Folder.stage,
     RunFolder.date_if_late,
@@ -151,25 +177,42 @@ fn RunFolder.publish(
       and io.Folder.stage(data: contents, at: from, durable: true) returned _
   }
 
-  claim if succeeds {
-    after io.Folder.rename_new returned _ { io.Folder.sync(path: round_folder(round)) returned _ }
+  // It goes into that round's folder, which was opened before the run was last seen to be ours.
+  claim before io.Folder.rename_new(into: target) {
+    are_opened_folders_ours() and any io.Folder.subfolder(_, name) returned opened {
+      name == round_folder(round) and target is some(destination) and identical(destination, opened)
+    }
   }
 
+  claim if succeeds {
+    after io.Folder.rename_new(into: target) returned _ {
+      any io.Folder.sync(synced, below) returned _ {
+        target is some(destination) and identical(synced, destination) and below == ""
+      }
+    }
+  }
+
+  destination = @subfolder(round_folder(round))
   draft = lock.draft_file()
-  @folder.remove(draft, durable: false)  // A kill may have left one.
-  @folder.stage(draft, contents, at: draft)
+  lock.folder.remove(draft, durable: false)  // A kill may have left one.
+  lock.folder.stage(draft, contents, at: draft)
   if deadline is some(closes) {
     if is_held { @hold_draft(lock, round, closes) } else { _ = @date_if_late(lock, closes) }
   }
 
   // A durable rename would begin by syncing the draft again, and the deadline could pass meanwhile.
-  @folder.rename_new(draft, file, durable: false) catch io.Error { reason: :exists, .. } {
-    return @folder.remove(draft, durable: false)
+  lock.folder.rename_new(
+    draft,
+    file,
+    durable: false,
+    into: destination,
+  ) catch io.Error { reason: :exists, .. } {
+    return lock.folder.remove(draft, durable: false)
   }
 
-  if deadline is not none { @folder.sync(file) }  // The rename gave the vote its time.
-  @folder.sync(round_folder(round))
-  @folder.sync(presence.locks_folder)  // Or a power cut could leave the draft as a second name.
+  if deadline is not none { destination.sync(file) }  // The rename gave the vote its time.
+  destination.sync()
+  lock.folder.sync()  // Or a power cut could leave the draft as a second name.
 }
 
 // Waits until the saved draft is too late to count. Saving it after the deadline, or waiting on
@@ -179,6 +222,7 @@ fn RunFolder.hold_draft(self, lock: CopyLock, round: Int, deadline: Moment) {
 
   loop {
     is_sealed = @is_sealed(round)
+    @check_not_replaced()
     if @date_if_late(lock, deadline) or is_sealed { return }
     _ = tasks.sleep(min(deadline - Clock.now(), hold_interval))
   }
@@ -192,9 +236,12 @@ fn RunFolder.date_if_late(self, lock: CopyLock, deadline: Moment) -> Bool {
 
   draft = lock.draft_file()
   while Clock.now() >= deadline {
-    if file_details.metadata_of(@folder.open(draft)).changed.moment() >= deadline { return true }
+    if file_details.metadata_of(lock.folder.open(draft)).changed.moment() >= deadline {
+      return true
+    }
+
     _ = tasks.sleep(1ms)
-    file_details.set_metadata(@folder, draft, modified: system.FileTime.of(deadline))
+    file_details.set_metadata(lock.folder, draft, modified: system.FileTime.of(deadline))
   }
 
   false
@@ -202,13 +249,35 @@ fn RunFolder.date_if_late(self, lock: CopyLock, deadline: Moment) -> Bool {
 
 // Returns the round's deadline, which is set by the first wrapper to get here.
 pub fn RunFolder.open_round(self, lock: CopyLock, round: Int) -> Moment {
-  @folder.make_folders(round_folder(round))
-  file = deadline_file(round)
-  if not @folder.exists(file) {
-    @publish(lock, round, file, "{json.encode(Clock.now() + @plan.time_allowed(round))}\n")
+  if not @folder.exists(round_folder(round)) { @add_round_folder(lock, round) }
+  @folder.sync()  // Whoever added it may not have yet.
+  if not @folder.exists(deadline_file(round)) {
+    @publish(lock, round, deadline_name, "{json.encode(Clock.now() + @plan.time_allowed(round))}\n")
   }
 
-  @read_deadline(round)
+  deadline = @read_deadline(round)
+  @check_not_replaced()
+  deadline
+}
+
+// If it were made in place, a wrapper that froze just before could add it to another run.
+fn RunFolder.add_round_folder(self, lock: CopyLock, round: Int) {
+  claim never uses files except [io.Folder.remove, io.Folder.make_folders, io.Folder.rename_new]
+  claim before io.Folder.remove(_, removed, _) { removed == lock.draft_file() }
+  claim before io.Folder.rename_new(_, from, to) {
+    from == lock.draft_file() and to == round_folder(round)
+  }
+
+  draft = lock.draft_file()
+  lock.folder.remove(draft, durable: false)
+  lock.folder.make_folders(draft, durable: false)
+  lock.folder.rename_new(
+    draft,
+    round_folder(round),
+    into: @folder,
+  ) catch io.Error { reason: :exists, .. } {
+    lock.folder.remove(draft, durable: false)
+  }
 }
 
 // Returns none if no wrapper has opened the round.
@@ -232,14 +301,10 @@ pub fn RunFolder.post_output(
   is_held: Bool = false,
 ) {
   claim if succeeds {
-    RunFolder.publish(
-      round: round,
-      file: output_file(round, lock.name),
-      contents: output,
-    ) returned _
+    RunFolder.publish(round: round, file: output_name(lock.name), contents: output) returned _
   }
 
-  @publish(lock, round, output_file(round, lock.name), output, deadline, is_held)
+  @publish(lock, round, output_name(lock.name), output, deadline, is_held)
 }
 
 pub fn RunFolder.post_failure(
@@ -251,12 +316,12 @@ pub fn RunFolder.post_failure(
   is_held: Bool = false,
 ) {
   claim before RunFolder.publish(_, _, _, file, contents) {
-    file == failure_file(round, lock.name) and contents == "{why}\n".bytes
+    file == failure_name(lock.name) and contents == "{why}\n".bytes
   }
 
   claim if succeeds { RunFolder.publish returned _ }
 
-  @publish(lock, round, failure_file(round, lock.name), "{why}\n", deadline, is_held)
+  @publish(lock, round, failure_name(lock.name), "{why}\n", deadline, is_held)
 }
 
 // A vote that can't be read is dated like any other, so that one bad file needn't stop the run.
@@ -359,16 +424,11 @@ pub fn RunFolder.seal(self, lock: CopyLock, proposal: Decision) {
 
   // Every sealer of a round competes for the same name.
   claim before RunFolder.publish(_, _, round, file) {
-    round == proposal.round and file == decision_file(round)
+    round == proposal.round and file == decision_name
   }
 
   @folder.sync(round_folder(proposal.round))
-  @publish(
-    lock,
-    proposal.round,
-    decision_file(proposal.round),
-    "{json.pretty(json.encode(proposal))}\n",
-  )
+  @publish(lock, proposal.round, decision_name, "{json.pretty(json.encode(proposal))}\n")
 }
 
 // If the open round has been sealed, moves `run` past it and returns its decision.
@@ -390,7 +450,9 @@ pub fn RunFolder.follow(self, edit run: Progress) -> Decision? {
   }
 
   :open(round) = run.phase else return none
-  found = try @read_decision(round)
+  sealed = @read_decision(round)
+  @check_not_replaced()
+  found = try sealed
   if not run.advance(found) {
     fail damaged(@folder, decision_file(round), "it doesn't follow from the rounds before it")
   }
@@ -441,7 +503,9 @@ pub fn RunFolder.load(self, agreed: Agreed) -> List<u8> {
 }
 
 fn round_folder(round: Int) -> Text { "round-{round.zero_pad(6)}" }
-fn output_file(round: Int, name: Name) -> Text { "{round_folder(round)}/{name}.output" }
-fn failure_file(round: Int, name: Name) -> Text { "{round_folder(round)}/{name}.failure" }
-fn deadline_file(round: Int) -> Text { "{round_folder(round)}/deadline.json" }
-fn decision_file(round: Int) -> Text { "{round_folder(round)}/decision.json" }
+fn output_name(name: Name) -> Text { "{name}.output" }
+fn failure_name(name: Name) -> Text { "{name}.failure" }
+fn output_file(round: Int, name: Name) -> Text { "{round_folder(round)}/{output_name(name)}" }
+fn failure_file(round: Int, name: Name) -> Text { "{round_folder(round)}/{failure_name(name)}" }
+fn deadline_file(round: Int) -> Text { "{round_folder(round)}/{deadline_name}" }
+fn decision_file(round: Int) -> Text { "{round_folder(round)}/{decision_name}" }

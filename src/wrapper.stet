@@ -7,6 +7,7 @@ import tasks
 import ./ballots { Member }
 import ./decision { Seat, decide, has_known_vote, is_due }
 import ./digest
+import ./identity { Identity }
 import ./injection
 import ./plan { Name, Positive }
 import ./presence { CopyLock }
@@ -36,6 +37,11 @@ pub fn take_part(run: RunFolder, name: Name, calculation: Step) -> Ending {
     last RunFolder.follow returned some(told)
       and last record.own_line(sealed: told) returned words
       and line == words
+  }
+
+  // The folder still held this run after that decision was read.
+  claim before Console.print(_) {
+    after RunFolder.read_decision returned _ { Identity.is_in returned true }
   }
 
   // No round is played once a halt has been read.
@@ -206,6 +212,8 @@ fn Wrapper.see_sealed(self, round: Positive, members: [Member], deadline: Moment
 
   var watch = @run.watch(round), seats = members.map(member => Seat { member })
   while not @run.is_sealed(round) {
+    @run.check_not_replaced()
+
     // The time is read first. If it's past the deadline, the look then finds every timely vote.
     now = Clock.now()
     for at, edit seat in seats {
