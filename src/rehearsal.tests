@@ -84,6 +84,14 @@ pub fn tamper(change: fn() fails io.Error) {
   main_host().run_function(() => change() catch _ { panic("the disk works") })
 }
 
+// Every name in the run's folder, with enough to tell whether its file has been touched.
+pub fn files_of_run() -> Map<Text, io.Stat> {
+  main_host().run_function(() => {
+    found = io.walk("run", _ => true) catch _ { panic("the disk works") }
+    Map.of(found, entry => (entry.name, entry.stat))
+  })
+}
+
 pub fn make_unreadable(file: Path) { tamper(() => file_details.chmod(file, 0)) }
 
 pub fn agreed_state() -> Text { run_command("state run").stdout }

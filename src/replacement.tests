@@ -3,20 +3,12 @@ import file_details
 import io
 import sim
 import system
-import server/scenarios { main_host, run_command, wait }
-import ./rehearsal { all_exit_with, start_copy, tamper, with_faults, with_init, with_run }
+import server/scenarios { run_command, wait }
+import ./rehearsal { all_exit_with, files_of_run, start_copy, tamper, with_faults, with_init, with_run }
 
 with scenarios
 
 const options = "--rounds 2 --deadline 400ms --start-within 0s"
-
-// Every name in the run's folder, with enough to tell whether its file has been touched.
-fn files_of_run() -> Map<Text, io.Stat> {
-  main_host().run_function(() => {
-    found = io.walk("run", _ => true) catch _ { panic("the disk works") }
-    Map.of(found, entry => (entry.name, entry.stat))
-  })
-}
 
 // Leaves a new run in the same folder, which hasn't begun, is in its first round or is over.
 fn start_again(roster: Str) {
