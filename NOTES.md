@@ -19,6 +19,8 @@
 13. With `--retire-after N`, a copy is retired exactly when it has lapsed in N agreed rounds in a row, and it never returns. Without it, no copy is ever retired.
 14. No later round waits for a retired copy, or counts a vote from it.
 15. A wrapper votes and seals only in the run that it joined, and announces no other run's decisions.
+16. A run with a decision missing before any later round is refused.
+17. Runs that earlier versions made still open, and rounds get no slower as a run grows.
 
 ## Other rules that a user would notice
 - A vote is late unless it comes before its round's deadline. A majority is only sealed once everyone who isn't retired has voted or the deadline has passed.
@@ -41,6 +43,7 @@
 - A folder, link or pipe in a vote's place isn't a vote. A NAME.failure of over 4,096 bytes, which no wrapper writes, is taken as unreadable.
 - A vote that's there but can't be read is waited for as a missing one is. If that's still so at the deadline, and the others have a majority without it, its copy is excluded, even if its output was right. If it would count, and there's no majority without it, the wrapper exits with 2 and leaves the round undecided. So does one that can't tell whether a vote is there.
 - A damaged decision, or one that's missing before a later round, is an error, and is never decided again. A damaged output is passed over while another backer's is intact, and the record flags it.
+- A later round is any name in the run's folder that one of its rounds would have, even if it's empty. A wrapper that's already past a missing round carries on, and one that fell behind is refused when it gets there.
 - Deleting the latest decision isn't noticed, since only a later round shows that it existed. The round is decided again from its votes, and may halt if they've been dated anew.
 - A run is known by its plan.json. Removing that file, changing what it holds or putting another in its place, as some editors do, counts as replacing the run. Touching it or changing its mode doesn't. A wrapper whose step is running only notices once that step has ended.
 - A wrapper whose own output is lost, as to a full disk, keeps voting, and exits with 2 at the end, even if it's retired. A closed pipe, as after `| head`, ends `run`, `record` or `report` with 141.

@@ -4,7 +4,9 @@ import io
 import sim
 import system
 import server/scenarios { run_command, wait }
-import ./rehearsal { all_exit_with, files_of_run, start_copy, tamper, with_faults, with_init, with_run }
+import ./rehearsal {
+  all_exit_with, files_of_run, start_copy, tamper, with_faults, with_init, with_run,
+}
 
 with scenarios
 

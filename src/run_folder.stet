@@ -28,7 +28,13 @@ const max_failure_bytes = 4096
 // How often a wrapper that's holding its vote back looks for a seal, or a clock that has been set.
 const hold_interval = 10ms
 
-pub type RunFolder { path: Path, folder: io.Folder, own: Identity, pub readonly plan: Plan }
+pub type RunFolder {
+  path: Path,
+  folder: io.Folder,
+  own: Identity,
+  last_round_at_start: Int,
+  pub readonly plan: Plan,
+}
 
 // The run appears whole or not at all, in a new folder or an empty one.
 pub fn create(path: Path, plan: Plan, initial_state: [u8]) {
@@ -109,7 +115,7 @@ fn with_plan(path: Path, take folder: io.Folder) -> RunFolder {
     fail damaged(folder, plan_file, "{e}")
   }
 
-  RunFolder { path, folder, own, plan }
+  RunFolder { path, folder, own, last_round_at_start: last_round_in(folder, plan), plan }
 }
 
 fn damaged(folder: io.Folder, file: Str, why: LogLine) -> error.Error {
@@ -222,7 +228,7 @@ fn RunFolder.hold_draft(self, lock: CopyLock, round: Int, deadline: Moment) {
 
   loop {
     is_sealed = @is_sealed(round)
-    @check_not_replaced()
+    @check_still_there(round)
     if @date_if_late(lock, deadline) or is_sealed { return }
     _ = tasks.sleep(min(deadline - Clock.now(), hold_interval))
   }
@@ -415,6 +421,9 @@ pub fn RunFolder.watch(self, round: Int) -> TreeWatch? {
 
 pub fn RunFolder.is_sealed(self, round: Int) -> Bool { @folder.exists(decision_file(round)) }
 
+// For a wrapper that's waiting. Fails if the round or the whole run has been removed.
+pub fn RunFolder.check_still_there(self, round: Int) { _ = @subfolder(round_folder(round)) }
+
 // Another wrapper may have got there first, so act on what `follow` returns, and not on `proposal`.
 pub fn RunFolder.seal(self, lock: CopyLock, proposal: Decision) {
   // A power cut mustn't leave a decision without the outputs that it names.
@@ -425,6 +434,14 @@ pub fn RunFolder.seal(self, lock: CopyLock, proposal: Decision) {
   // Every sealer of a round competes for the same name.
   claim before RunFolder.publish(_, _, round, file) {
     round == proposal.round and file == decision_name
+  }
+
+  // A wrapper that froze just as it opened a round may have made a deleted one's folder again. That
+  // hides the signs of later rounds, but on its own there, it can only propose a halt.
+  if proposal.outcome is :halted {
+    @search_for_gap(proposal.round)
+  } else {
+    @check_for_gap(proposal.round)
   }
 
   @folder.sync(round_folder(proposal.round))
@@ -462,23 +479,66 @@ pub fn RunFolder.follow(self, edit run: Progress) -> Decision? {
 
 fn RunFolder.read_decision(self, round: Int) -> Decision? {
   file = decision_file(round)
-
-  // This is asked first, since the others may seal the round and open the next one at any moment.
-  has_next_round = @has_round_after(round)
   saved = @folder.read(file) catch io.Error { reason: :missing, .. } {
-    if has_next_round {
-      fail damaged(@folder, file, "it's gone, though a later round has begun")
-    }
-
+    @check_for_gap(round)
     return none
   }
 
   // Its sealer may not have synced it yet, and nobody may act on what a power cut could take back.
-  if not has_next_round { @folder.sync(round_folder(round)) }
+  if not @has_round_after(round) { @folder.sync(round_folder(round)) }
   json.decode_saved<Decision>(saved) catch e { fail damaged(@folder, file, "{e}") }
 }
 
 fn RunFolder.has_round_after(self, round: Int) -> Bool { @folder.exists(round_folder(round + 1)) }
+
+// Fails if the round's decision is missing, though a later round has begun.
+fn RunFolder.check_for_gap(self, round: Int) {
+  if round < @last_round_at_start or @has_round_after(round) {
+    @insist_on_decision(round)
+  } else if @may_have_gone_past(round) {
+    @search_for_gap(round)
+  }
+}
+
+// Like `check_for_gap`, but always lists the folder, which is too slow to do in every round.
+pub fn RunFolder.search_for_gap(self, round: Int) {
+  if round < last_round_in(@folder, @plan) { @insist_on_decision(round) }
+}
+
+// This comes after a later round is seen, since the others may seal and go on at any moment.
+fn RunFolder.insist_on_decision(self, round: Int) {
+  if not @is_sealed(round) {
+    fail damaged(@folder, decision_file(round), "it's gone, though a later round has begun")
+  }
+}
+
+// Whether rounds may have come and gone unseen since this one began, or else the one before it.
+fn RunFolder.may_have_gone_past(self, round: Int) -> Bool {
+  top = file_details.metadata_of(@folder)
+  newest = if @folder.exists(round_folder(round)) { round } else { round - 1 }
+
+  // With no deadline, this round is only just being opened, but the one before has been deleted.
+  began = @folder.stat(deadline_file(newest))?.modified else return newest < round
+  if top.modified <= began { return false }
+
+  // A step's scratch files change the folder too, but not its links, which are its name, its dot,
+  // the locks' folder and the rounds. And it takes a whole deadline to leave a wrapper behind.
+  top.links - 3 != newest or Clock.now() >= began.moment() + @plan.deadline
+}
+
+// The latest of the run's rounds that has a folder, or 0 if none has.
+fn last_round_in(folder: io.Folder, plan: Plan) -> Int {
+  folder.list_names()
+      .filter_map(name => round_named(name))
+      .filter(round => round <= plan.rounds)
+      .max()
+    else 0
+}
+
+fn round_named(name: Str) -> Int? {
+  round = try name.trim_prefix("round-").to_int()
+  if name == round_folder(round) { round } else { none }
+}
 
 // Every backer posted the same bytes, so a file that has since been damaged is passed over.
 pub fn RunFolder.load(self, agreed: Agreed) -> List<u8> {

@@ -150,3 +150,26 @@ test "a decision that has been read outlasts a power cut, though its sealer neve
   Disk.restart(each(0..10))
   expect open_to_read("run").read_decision(1) == told
 }
+
+test "no round after the first lists the run's folder, even if a step keeps scratch files there" {
+  create("long", Plan { ..two_votes_in().plan, roster: ["a"], rounds: 5 }, "")
+  before = Fs.list.calls.size
+  run = open_to_edit("long")
+  expect Fs.list.calls.size > before
+
+  lock = run.join("a")
+  has_scratch_files = each(false, true)
+  var latest = Progress(run.plan)
+  while latest.phase is :open(round) {
+    so_far = Fs.list.calls.size
+    expect run.follow(edit latest) is none
+    deadline = run.open_round(lock, round)
+    _ = tasks.sleep(1s)
+    if has_scratch_files { io.save("long/scratch", "") }
+    run.post_output(lock, round, "x", deadline)
+    seats = latest.members.map(member => Seat { member, posting: run.posting(round, "a") })
+    run.seal(lock, decide(round, seats, deadline, "a"))
+    expect run.follow(edit latest) is not none
+    expect round == 1 or Fs.list.calls.size == so_far
+  }
+}
