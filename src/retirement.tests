@@ -1,6 +1,8 @@
 // Real wrappers play runs that retire a copy.
 import server/scenarios { CommandResult, power_loss, read_file, run_command, wait, write_file }
-import ./rehearsal { agreed_state, all_exit_with, babble, start_copy, with_init }
+import ./rehearsal {
+  agreed_state, all_exit_with, babble, files_of_run, shown, start_copy, with_init,
+}
 
 with scenarios
 
@@ -87,5 +89,21 @@ test "retiring copies doesn't shrink the majority that's needed" {
     remaining = [start_copy("a"), start_copy("b"), start_copy("c", c_script)]
     expect all_exit_with(4, [start_copy("d", "wrong"), start_copy("e", "crash")])
     expect all_exit_with(exit_code, remaining) and agreed_state() == state
+  })
+}
+
+test "a copy that's restarted while the others' votes are being read isn't retired" {
+  with_limit(2, 2, copies: each("a b c", "b a c", "b c a"), scene: () => {
+    a = start_copy("a", "crash")
+    wait(500ms)
+    a.signal(:kill)
+    others = [start_copy("b", "ok babble"), start_copy("c", "ok babble")]
+    while files_of_run().count((name, _) => name.ends_with(".output")) < 4 { wait(10ms) }
+
+    // Reading each of those two votes takes 300 ms.
+    wait(each(0ms, 100ms, 200ms))
+    restarted = start_copy("a", "ok babble")
+    expect all_exit_with(0, others) and all_exit_with(0, [restarted])
+    expect restarted.stdout().ends_with("voted {shown(babble())}: 1 round to serve\n")
   })
 }
