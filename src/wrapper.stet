@@ -189,6 +189,17 @@ spec fn is_fresh(round: Positive, seat: Seat) -> Bool {
     }
 }
 
+// The same, but since the last of the other votes was read.
+spec fn is_seen_last(round: Positive, seat: Seat) -> Bool {
+  has_known_vote(seat)
+    or seat.member.retired_in is not none
+    or after RunFolder.posting returned some(other) {
+      other.vote is :unreadable(_)
+        or (RunFolder.posting(_, round, seat.member.name) returned seat.posting
+          and RunFolder.is_running(_, seat.member.name) returned seat.is_running)
+    }
+}
+
 // Waits until the round is due and seals it, unless another wrapper does so first.
 fn Wrapper.see_sealed(self, round: Positive, members: [Member], deadline: Moment) {
   claim before RunFolder.seal(_, _, proposal) {
@@ -211,6 +222,12 @@ fn Wrapper.see_sealed(self, round: Positive, members: [Member], deadline: Moment
             or (seat.member.probation_left > 0 and not seat.is_running)
         }
     }
+  }
+
+  // A copy that came back while the other votes were being read isn't cut off before the deadline.
+  claim before decide(_, seen, _, _) {
+    last Clock.now returned time
+      and every seat in seen { time >= deadline or is_seen_last(round, seat) }
   }
 
   var watch = @run.watch(round), seats = members.map(member => Seat { member })
