@@ -27,6 +27,7 @@
 - A round's time runs even while no majority is up, because a lost majority has to halt and not wait. One wrapper starts the clock, even if it's on probation or its step is mistyped.
 - A probation is a number of rounds in a row, 3 unless `init` says otherwise, in which the copy posts the agreed output in time. A lapse starts the count again. Only retirement puts a copy out for good.
 - A copy on probation is waited for only while its wrapper is running. So a dead copy delays one round, and a hung or frozen one delays each round to its deadline, until it's retired.
+- One that's running again, or has voted, by the time the other votes have all been read is treated as if it had never been down.
 - A dead copy lapses in each round, though it isn't waited for. So with a quick step, it may be retired before anyone can restart it. An unreadable vote is a lapse too.
 - A `--retire-after` that's over `--rounds` is allowed, and retires nobody. One that's over 2^63 - 1 is refused.
 - A wrapper on probation may still open and seal rounds. Only its vote doesn't count.

@@ -14,7 +14,8 @@ pub type CopyLock { pub readonly name: Name, pub readonly folder: io.Folder, _fi
 
 // `folder` is a run's `locks_folder`.
 pub fn acquire(take folder: io.Folder, name: Name) -> CopyLock {
-  file = folder.open_to_write(lock_file(name))
+  // A sync could wait behind the others' large votes, and until it's locked this copy seems dead.
+  file = folder.open_to_write(lock_file(name), durable: false)
   match Disk.lock(file.handle, 0, 1, :exclusive) {
     :done => CopyLock { name, folder, _file: file }
     :failed(:busy) => fail error.other("a wrapper for {name} is already running")

@@ -145,7 +145,7 @@ pub fn RunFolder.join(self, name: Name) -> CopyLock {
   claim before presence.acquire(_, _) { are_opened_folders_ours() }
 
   if not @plan.roster.has(name) { fail error.other("{name} isn't on the roster") }
-  @folder.make_folders(presence.locks_folder)
+  @folder.make_folders(presence.locks_folder, durable: false)  // Opening a round syncs it.
   presence.acquire(@subfolder(presence.locks_folder), name)
 }
 

@@ -236,14 +236,21 @@ fn Wrapper.see_sealed(self, round: Positive, members: [Member], deadline: Moment
 
     // The time is read first. If it's past the deadline, the look then finds every timely vote.
     now = Clock.now()
+    var has_read_more = false
     for at, edit seat in seats {
       invariant every other in seats { is_as_found(round, other) }
       invariant every i in 0..at { is_fresh(round, seats[i]) }
+      invariant has_read_more or every i in 0..at { is_seen_last(round, seats[i]) }
 
+      was_read = seat.is_read()
       @look_at(round, edit seat) catch AlreadySealed(_) { return }
+      if seat.is_read() and not was_read { has_read_more = true }
     }
 
     if is_due(seats, deadline, now) {
+      // Reading takes time, in which a copy that was found dead may have come back.
+      if has_read_more and now < deadline { continue }
+
       proposal = decide(round, seats, deadline, @lock.name)
       if proposal.is_in_doubt() {
         fail error.other("round {round} has no majority so far, and a vote that can't be read")
