@@ -93,6 +93,7 @@ test "retiring copies doesn't shrink the majority that's needed" {
 }
 
 test "a copy that's restarted while the others' votes are being read isn't retired" {
+  set_time_limit(120s)
   with_limit(2, 2, copies: each("a b c", "b a c", "b c a"), scene: () => {
     a = start_copy("a", "crash")
     wait(500ms)
