@@ -47,6 +47,7 @@
 - A later round is any name in the run's folder that one of its rounds would have, even if it's empty. A wrapper that's already past a missing round carries on, and one that fell behind is refused when it gets there.
 - Deleting the latest decision isn't noticed, since only a later round shows that it existed. The round is decided again from its votes, and may halt if they've been dated anew.
 - A run is known by its plan.json. Removing that file, changing what it holds or putting another in its place, as some editors do, counts as replacing the run. Touching it or changing its mode doesn't. A wrapper whose step is running only notices once that step has ended.
+- A wrapper's messages name its run as it was given, even after the run has been moved.
 - A wrapper whose own output is lost, as to a full disk, keeps voting, and exits with 2 at the end, even if it's retired. A closed pipe, as after `| head`, ends `run`, `record` or `report` with 141.
 - `init` needs a new or empty folder, in one that exists. An empty one gets the run itself, however it's named, even by a link. One that isn't empty, or that another `init` is filling, is refused with "it already exists" and left as it was.
 - An `init` that's killed while it fills a folder may leave .unfinished-vote-init there, with or without initial-state. That isn't a run, and the next `init` clears it away if the folder holds nothing else.

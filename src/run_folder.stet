@@ -416,7 +416,15 @@ fn dated(take vote: Vote, file: io.File) -> Posting {
 
 // A watch only makes a wrapper react sooner, so it can do without, as when the machine has run out.
 pub fn RunFolder.watch(self, round: Int) -> TreeWatch? {
-  file_watch.watch_tree("{@path}/{round_folder(round)}", []) catch _ { return none }
+  watch = file_watch.watch_tree("{@path}/{round_folder(round)}", []) catch _ { return none }
+
+  // It can only be set by name, and a watch on another run would be worse than none.
+  is_ours = @is_at_its_path() catch _ { false }
+  if is_ours { watch } else { none }
+}
+
+fn RunFolder.is_at_its_path(self) -> Bool {
+  io.stat(@path) is some(named) and @folder.stat() is some(own) and named.is_same_file(own)
 }
 
 pub fn RunFolder.is_sealed(self, round: Int) -> Bool { @folder.exists(decision_file(round)) }
