@@ -21,6 +21,7 @@
 15. A wrapper votes and seals only in the run that it joined, and announces no other run's decisions.
 16. A run with a decision missing before any later round is refused.
 17. Runs that earlier versions made still open, and rounds get no slower as a run grows.
+18. Each time a step runs, at most 1,048,576 bytes of its standard error are passed on. What it writes there never changes its vote, or keeps it alive past the deadline.
 
 ## Other rules that a user would notice
 - A vote is late unless it comes before its round's deadline. A majority is only sealed once everyone who isn't retired has voted or the deadline has passed.
@@ -36,7 +37,8 @@
 - The record gives a vote in an open round the words that it would have in a halted one. A copy that has posted nothing has no line. If the round has no deadline yet, no vote is late, and a damaged deadline is an error, as it is for `run`.
 - A copy votes once in a round, even if its wrapper is restarted. A restarted wrapper prints the earlier rounds again as it catches up. A retired one stops at the round that retired it, and exits with 4 even if the run has halted since.
 - A step fails if it exits with another code than 0, is killed, or leaves a process running for over 100 ms. One that's stopped at the deadline posts nothing.
-- The limit on output is for standard output. A step's standard error goes straight to its wrapper's, and isn't held or counted.
+- The limit on output is for standard output. A step's standard error is a pipe to its wrapper, and never a terminal.
+- The notice that the rest of a step's standard error was dropped begins with a line break, so that it has a line of its own.
 - If a step can't be started at all, its wrapper exits with 2 without voting, so a mistyped command can be tried again until the round's deadline.
 - Deadlines are on the wall clock, and keep running while every wrapper is down. A run that's resumed after its open round's deadline halts, unless a majority had already voted. Setting the clock shortens or lengthens the open round.
 - A file's time lags the clock, usually by under 10 ms. A wrapper makes up for that just before it renames its vote into place. A vote can still be that late and count if it's placed by hand, or if the deadline passes between that check and the rename.

@@ -5,4 +5,4 @@ limits src/main.stet
   may read $--state, $--faults
   may edit args
   may run anything
-  only src/step may use programs
+  only src/step, src/step_log may use programs

@@ -10,6 +10,7 @@ import ./report
 import ./run_folder { RunFolder }
 import ./schedule { Schedule }
 import ./step { Step }
+import ./step_log
 import ./wrapper
 
 // Votes and decisions are written only by exclusive creation. This says nothing of what a step
@@ -27,7 +28,7 @@ claim never uses files except [
 ]
 
 // So the claims on `Wrapper.play` cover every step, vote and seal.
-claim never uses programs except [wrapper.Wrapper.play]
+claim never uses programs except [wrapper.Wrapper.play, Exec.standard_stream]
 claim never uses RunFolder.publish except [wrapper.Wrapper.play]
 
 // Lets redundant copies of a calculation vote on each round through shared files.
@@ -60,6 +61,9 @@ data RunOptions {
 
 Action is cli.Cli
 RunOptions is cli.Cli { max_output as "--max-output BYTES" }
+
+// How long a wrapper that has finished waits for a stalled log, however short its rounds were.
+const min_log_patience = 5s
 
 const halted_code: u8 = 1
 const error_code: u8 = 2
@@ -101,6 +105,14 @@ fn init(path: Path, roster: Roster, options: InitOptions) {
   }
 
   run_folder.create(path, new_plan, initial_state)
+}
+
+fn play(run: RunFolder, name: Name, calculation: Step) -> wrapper.Ending {
+  patience = max(run.plan.deadline, min_log_patience)
+  step_log.write_during(patience, () => wrapper.take_part(run, name, calculation)) catch e {
+    run.check_not_replaced()  // That's the real cause of any other error.
+    fail e
+  }
 }
 
 fn print_state(run: RunFolder) -> Phase {
@@ -145,13 +157,7 @@ fn perform(action: Action) -> u8 {
         max_output_bytes: options.max_output,
       }
 
-      run = run_folder.open_to_edit(folder.path())
-      ending = wrapper.take_part(run, name, calculation) catch e {
-        run.check_not_replaced()  // That's the real cause of any other error.
-        fail e
-      }
-
-      match ending {
+      match play(run_folder.open_to_edit(folder.path()), name, calculation) {
         :run_over(phase) => conclude(phase)
         :retired(round) => {
           flush_output()

@@ -1,6 +1,7 @@
 // Runs the operator's calculation, which reads a state and prints the next.
 import exec
 import ./plan { Name }
+import ./step_log
 
 pub data Step { command: Command, max_output_bytes: Size? }
 
@@ -21,9 +22,19 @@ pub fn Step.run(self, name: Name, round: Int, state: [u8], time_left: Duration) 
   }
 
   if time_left <= 0s { return :out_of_time }
+  step_log.capture(round, log => @run_with_log(name, round, state, time_left, log))
+}
 
+fn Step.run_with_log(
+  self,
+  name: Name,
+  round: Int,
+  state: [u8],
+  time_left: Duration,
+  log: exec.Stdio,
+) -> Attempt {
   options = exec.Start {
-    error: :inherit,
+    error: log,
     // Nothing that a step starts outlives it. The wait is for the tail of a pipeline.
     group: :tree(100ms),
     env: [
