@@ -1,14 +1,14 @@
 # Notes
 
 ## Open questions about the spec
-- Should retiring a copy shrink the majority that's needed? The ticket for `--retire-after` has the remaining copies "carry on among themselves", but SPEC.md and rule 2 ask for a majority of the full roster, so that's kept. With two of five retired, all three others have to agree, and a split of two to one halts the run. For a roster of three it makes no difference.
+None.
 
 ## Rules that must always hold
 1. A round has at most one decision, and once anyone has been told of it, it never changes.
-2. A state is agreed only if more than half of the full roster posted that same output. Dead, excluded and retired copies still count in the roster's size.
+2. A state is agreed only if more than half of the full roster posted that same output. Dead, excluded and retired copies still count in the roster's size, so retiring a copy doesn't shrink the majority.
 3. Without that majority the run halts, everyone says so, and no later round is played.
 4. A late vote, or one from a copy on probation, never changes what is decided.
-5. A copy that dissents, fails or is late is excluded or retired. An excluded one counts again only after a whole probation. A copy that agrees in time, in a vote that can be read, is never excluded or retired.
+5. A copy that dissents, fails or is late is excluded or retired. An excluded one counts again only after a whole probation. A copy that agrees in time, in a vote that can be read, is never excluded or retired. One on probation that was down has to be running again, or have voted, by the time the other votes have all been read.
 6. Every step starts from the agreed state, so a faulty output is never carried into the next round.
 7. The record shows every vote, exclusion, return and retirement, and nothing of a copy after the round that retires it. It never shows a late vote, or one from a copy on probation, as if it counted.
 8. However much a step prints, its wrapper stops it at the limit, and a majority of sound copies carries on.
@@ -28,7 +28,6 @@
 - A round's time runs even while no majority is up, because a lost majority has to halt and not wait. One wrapper starts the clock, even if it's on probation or its step is mistyped.
 - A probation is a number of rounds in a row, 3 unless `init` says otherwise, in which the copy posts the agreed output in time. A lapse starts the count again. Only retirement puts a copy out for good.
 - A copy on probation is waited for only while its wrapper is running. So a dead copy delays one round, and a hung or frozen one delays each round to its deadline, until it's retired.
-- One that's running again, or has voted, by the time the other votes have all been read is treated as if it had never been down.
 - A dead copy lapses in each round, though it isn't waited for. So with a quick step, it may be retired before anyone can restart it. An unreadable vote is a lapse too.
 - A `--retire-after` that's over `--rounds` is allowed, and retires nobody. One that's over 2^63 - 1 is refused.
 - A wrapper on probation may still open and seal rounds. Only its vote doesn't count.

@@ -104,9 +104,13 @@ A step is any program that reads the state on standard input, prints the next st
 
 Its output is held in memory, so it has a limit: 67,108,864 bytes, or twice the size of the state that the step is given, whichever is more. A step that prints one byte more is killed at once, and has failed. `run --max-output BYTES` replaces that limit with a lower or a higher one.
 
+Each time a step runs, its wrapper passes on the first 1,048,576 bytes of its standard error, as they come. It discards any more, and says once that the rest was `dropped`. That neither stops the step nor changes its vote, whatever `--max-output` is. The step is killed at the deadline even if nobody is reading the log.
+
 ## A round
 
 The first wrapper to reach a round sets its deadline, 5 s later by default. Round 1 gets a minute more, for starting the others. The round is sealed when everyone who isn't retired has voted or the deadline passes.
+
+A copy on probation isn't waited for while it's dead. If it's running again, or has voted, by the time the other votes have all been read, it's treated as if it had never been down. One that comes back while the decision is being saved may still miss that round.
 
     demo/plan.json, initial-state     fixed by init
     demo/wrappers/NAME.lock           locked for as long as that copy's wrapper lives
@@ -116,11 +120,31 @@ The first wrapper to reach a round sets its deadline, 5 s later by default. Roun
 
 Each of a round's files is written aside, synced, and renamed into place only if its name is free, so the first seal stands and a frozen wrapper blocks nobody. A vote's time is the ctime that the kernel gives its file. Wrappers wake each other through inotify.
 
-Steps may misbehave, and wrappers may die or freeze. But all run as one user on a local disk, and nothing stops that user from forging another copy's files. Nor is it noticed if that user deletes the latest decision: its round is decided again from its votes, and may end differently.
+## Moving, replacing or pruning a run
+
+- A run's folder may be renamed, or its link pointed elsewhere, while it plays. Its wrappers carry on in it.
+- If the folder is emptied or removed, its wrappers say that the run was `removed or replaced`, and exit with 2. They take no part in a new run there, even one with the same options and seed.
+- If a decision is missing before any later round, `run`, `record`, `report` and `state` say that it's `gone`, and exit with 2. A wrapper that's already past it carries on, but can't be restarted.
+
+## Limits
+
+Steps may misbehave, and wrappers may die or freeze. But all run as one user on a local disk, and these cases aren't handled.
+
+- **A step can write any copy's vote,** as can that user. A huge file in a vote's place holds up its round for as long as it takes to read.
+- **Deleting the latest decision isn't noticed,** nor is deleting the latest rounds. They're decided again, and may end differently. So is a round whose decision alone is deleted just as another wrapper is saving its own.
+- **Copying a run can turn a majority into a halt.** Even `cp -a` dates the votes anew, so those of an unsealed round may become late.
+- **A round's time runs while nobody is up.** A run halts for good if all its wrappers are stopped for longer than the deadline, or if a mistyped `run` opens round 1 and the others start too late.
+- **A killed copy can be retired before anyone could restart it,** since it lapses in each round without being waited for.
+- **In a long run, a restarted copy can be retired while it catches up,** since it first reads and prints all the earlier rounds.
+- **Deleting a live wrapper's lock file isn't noticed.** The copy then seems dead, so on probation it isn't waited for, and may be retired.
+- **With `stty tostop`, a wrapper in the background is frozen** when it passes its step's standard error on to the terminal. Send that to a file.
+- **A log that isn't read can lose text.** While 16 MiB is waiting for it, a step's standard error is dropped whole. A wrapper that has finished gives up on the rest once the log has stalled for `--deadline`, or 5 s if that's more. Its own lines still wait for their reader, so a wrapper whose standard output stalls misses rounds.
+- **Pruning can slow a long run.** A wrapper lists the run's folder when it sees signs that rounds were deleted. It does so in every round if names keep coming and going there, and the folder's count of links doesn't match its rounds: after pruning, with other folders in it, on btrfs, or past 65,000 rounds on ext4.
+- **An old wrapper can leave an empty folder behind.** That takes one that's frozen in the instant when it joins a run that's then emptied, or when it opens a round of a run whose contents are then moved out. `init`, or the new run, may be refused until that folder is removed.
 
 ## What's proved, and what isn't
 
-The proofs are about what one process does with the files that it reads. They don't show that those files all belong to one run. So stop a run's wrappers before you empty its folder for a new run, or they may vote in that one (REVIEWS.md, bug 1).
+The proofs are about what one process does with the files that it reads.
 
 Proved, given the votes and times that a wrapper has read:
 - A state is agreed exactly when more than half of the full roster posted it before the deadline, and were neither on probation nor retired. Otherwise the round halts. So late votes, votes on probation and a retired copy's votes can't change the outcome. Outputs count as identical if their SHA-256 is.
@@ -141,7 +165,7 @@ Proved of the calls that the program makes, whatever the disk and the clock answ
 - The plan that `init` saves has the roster, rounds, probation, `--retire-after` and times that it was given, and the faults that it read, or none without `--faults`. That they read back the same is only tested.
 - In a folder that's already there, plan.json only appears once `init` has written and synced both the plan and the initial state. `init` only removes files there if it found an unfinished `init`'s draft, and nothing else but an initial state.
 - A wrapper closes a round and judges its votes by the deadline that it read, and gives its step all the time until then. Setting, saving and reading that deadline are only tested.
-- A wrapper only seals a round without a copy's vote if it looked after the deadline and found none that it could read, or if the copy is retired, or is on probation and was found dead before the wrapper looked. It never reads a retired copy's vote or lock. Finding a vote that's there, and telling whether a copy is dead, are only tested.
+- A wrapper only seals a round without a copy's vote if it looked after the deadline and found none that it could read, or if the copy is retired, or is on probation and was found dead before the wrapper looked. Before the deadline, both of those come after the last of the other votes that it read. It never reads a retired copy's vote or lock. Finding a vote that's there, and telling whether a copy is dead, are only tested.
 - A vote's time is a file's time of last change (ctime), taken after the vote has been read. A wrapper that seals a round never takes a read error for a missing vote. That the time and the hash are those of the vote's own file is only tested.
 - If a wrapper saves its vote after the deadline, it only posts it once it has seen that the file's time is too late to count. That the posted file keeps such a time is only tested. NOTES.md says when a vote that's a few milliseconds late can still count.
 - Every step is run with the limit on output that's given above, or else with `--max-output`. That it's killed at that limit, and that the others carry on, is only tested.
@@ -149,7 +173,8 @@ Proved of the calls that the program makes, whatever the disk and the clock answ
 - A planned `late` vote is only posted once it has been seen dated at or after the deadline, or its round has been sealed. No other vote is held back. That it comes soon after, and takes no time from the next round, is only tested.
 - Each of a round's files is written whole and synced before it gets its name, by an exclusive rename, and all the sealers of a round try for the same name.
 - A wrapper only announces a decision that it has read back, and it first syncs that round's folder unless the next round has begun. Telling whether it has is only tested.
-- A round isn't played again because its decision is damaged or can't be read. Noticing a deleted decision is only tested, and only works while the next round's folder is there (REVIEWS.md, bug 2).
+- A round isn't played again because its decision is damaged or can't be read. Noticing a deleted decision is only tested.
+- A wrapper only announces a decision if, after reading it, it found that plan.json is still the file that it opened. It checks the same after opening the folder for its lock, and the one that a deadline, vote or decision goes into. That this tells one run from another, and that a new run is left untouched, are only tested.
 - For every decision that it reads, `record` prints one line, and one more for each copy that wasn't yet retired. In the open round it lists every vote that it finds from the remaining copies, judged by a deadline that it reads after the votes. That it knows who is on probation in that round is only tested.
 - For every decision that it reads, `report` prints a line for each copy that's picked out as above. It writes no file. The line's cause and wording, the round of a return or a retirement, and the totals are only tested.
 
@@ -165,5 +190,7 @@ Only tested, besides what's named above:
 - `record`, `report` and `state` read on to the latest decision.
 - Reading the command line, with its defaults, and the rest of the wording of all that's printed, including a halt and the record's votes, exclusions, returns, retirements and marks.
 - A retired copy's wrapper exits with 4.
+- A run that's moved carries on as promptly, and an ordinary round doesn't list the run's folder.
+- Exactly the first 1,048,576 bytes of a step's standard error are passed on, and a slow, unread, full or closed log costs no vote.
 
 The tests run real wrappers on a simulated machine with injected faults, hold one up at each file operation while votes arrive or change, compare generated runs with a model, and send real signals to the built program.
