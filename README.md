@@ -130,8 +130,8 @@ Each of a round's files is written aside, synced, and renamed into place only if
 
 Steps may misbehave, and wrappers may die or freeze. But all run as one user on a local disk, and these cases aren't handled.
 
-- **A step can write any copy's vote,** as can that user. A huge file in a vote's place holds up its round for as long as it takes to read.
-- **Deleting the latest decision isn't noticed,** nor is deleting the latest rounds. They're decided again, and may end differently. So is a round whose decision alone is deleted just as another wrapper is saving its own.
+- **A step can write any copy's vote.** And a huge file in a vote's place holds up its round for as long as it takes to read.
+- **Deleting the latest decision isn't noticed,** nor is deleting the latest rounds. They're decided again, and may end differently. So is a round whose decision alone is deleted just as another wrapper is saving its own. A wrapper that was frozen just as it opened a round may make its deleted folder again, though it's then refused.
 - **Copying a run can turn a majority into a halt.** Even `cp -a` dates the votes anew, so those of an unsealed round may become late.
 - **A round's time runs while nobody is up.** A run halts for good if all its wrappers are stopped for longer than the deadline, or if a mistyped `run` opens round 1 and the others start too late.
 - **A killed copy can be retired before anyone could restart it,** since it lapses in each round without being waited for.

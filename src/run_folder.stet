@@ -525,7 +525,7 @@ fn RunFolder.may_have_gone_past(self, round: Int) -> Bool {
   top = file_details.metadata_of(@folder)
   newest = if @folder.exists(round_folder(round)) { round } else { round - 1 }
 
-  // With no deadline, this round is only just being opened, but the one before has been deleted.
+  // If this round has no deadline, it's being opened. If the one before has none, it's deleted.
   began = @folder.stat(deadline_file(newest))?.modified else return newest < round
   if top.modified <= began { return false }
 
@@ -536,11 +536,8 @@ fn RunFolder.may_have_gone_past(self, round: Int) -> Bool {
 
 // The latest of the run's rounds that has a folder, or 0 if none has.
 fn last_round_in(folder: io.Folder, plan: Plan) -> Int {
-  folder.list_names()
-      .filter_map(name => round_named(name))
-      .filter(round => round <= plan.rounds)
-      .max()
-    else 0
+  rounds = folder.list_names().filter_map(name => round_named(name))
+  rounds.filter(round => round <= plan.rounds).max() else 0
 }
 
 fn round_named(name: Str) -> Int? {
