@@ -2,9 +2,8 @@
 // however the wrapper ends.
 import error
 import io
+import ./layout { lock_name, path_in_wrappers }
 import ./plan { Name }
-
-pub const locks_folder = "wrappers"
 
 // The right to act as one copy, which only one process has at a time.
 //
@@ -12,10 +11,10 @@ pub const locks_folder = "wrappers"
 // has been removed with its run, nothing can be drafted, even if a new run has one of that name.
 pub type CopyLock { pub readonly name: Name, pub readonly folder: io.Folder, _file: io.File }
 
-// `folder` is a run's `locks_folder`.
+// `folder` is the one that a run keeps for its wrappers.
 pub fn acquire(take folder: io.Folder, name: Name) -> CopyLock {
   // A sync could wait behind the others' large votes, and until it's locked this copy seems dead.
-  file = folder.open_to_write(lock_file(name), durable: false)
+  file = folder.open_to_write(lock_name(name), durable: false)
   match Disk.lock(file.handle, 0, 1, :exclusive) {
     :done => CopyLock { name, folder, _file: file }
     :failed(:busy) => fail error.other("a wrapper for {name} is already running")
@@ -25,7 +24,7 @@ pub fn acquire(take folder: io.Folder, name: Name) -> CopyLock {
 
 // This only asks, and takes no lock, so it can't keep a wrapper from starting.
 pub fn is_running(run: io.Folder, name: Name) -> Bool {
-  file = run.open("{locks_folder}/{lock_file(name)}") catch io.Error { reason: :missing, .. } {
+  file = run.open(path_in_wrappers(lock_name(name))) catch io.Error { reason: :missing, .. } {
     return false
   }
 
@@ -35,8 +34,3 @@ pub fn is_running(run: io.Folder, name: Name) -> Bool {
     :failed(reason) => fail file.error(reason)
   }
 }
-
-// Where the holder writes a file before it's published.
-pub fn CopyLock.draft_file(self) -> Text { "{@name}.draft" }
-
-fn lock_file(name: Name) -> Text { "{name}.lock" }

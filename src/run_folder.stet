@@ -1,4 +1,4 @@
-// The files that a run's wrappers share. README.md shows their layout.
+// The files that a run's wrappers share. layout.stet has their names.
 //
 // No file is ever changed once it has its name, and nothing here waits for another wrapper.
 import error
@@ -12,15 +12,14 @@ import tasks
 import ./ballots { Posting, Vote }
 import ./decision { Decision }
 import ./digest
-import ./identity { Identity, plan_file }
+import ./identity { Identity }
+import ./layout {
+  deadline_name, decision_name, draft_name, failure_name, initial_state_name, output_name,
+  path_in_round, plan_name, round_name, round_named, unfinished_plan_name, wrappers_name,
+}
 import ./plan { Name, Plan }
 import ./presence { CopyLock }
 import ./progress { Agreed, Progress }
-
-const plan_draft = ".unfinished-vote-init"
-const initial_state_file = "initial-state"
-const deadline_name = "deadline.json"
-const decision_name = "decision.json"
 
 // A wrapper's reason is one short line. It goes into the decision, which everyone has to read.
 const max_failure_bytes = 4096
@@ -46,8 +45,8 @@ pub fn create(path: Path, plan: Plan, initial_state: [u8]) {
 
   options = system.TreeOptions { max_total_bytes: system.no_limit, mode: 0o666 }
   file_trees.save_tree_with(path, options, (edit tree) => {
-    tree.add_file(plan_file, add => add(plan_text))
-    tree.add_file(initial_state_file, add => add(initial_state))
+    tree.add_file(plan_name, add => add(plan_text))
+    tree.add_file(initial_state_name, add => add(initial_state))
   })
 }
 
@@ -62,10 +61,10 @@ fn create_in(folder: io.Folder, plan_text: Str, initial_state: [u8]) {
     io.Folder.sync,
     io.Folder.rename_new,
   ]
-  claim before io.Folder.stage(at: written) { written != plan_file }
+  claim before io.Folder.stage(at: written) { written != plan_name }
   claim before io.Folder.rename_new(_, from, _) {
     io.Folder.stage(data: plan_text.bytes, at: from, durable: true) returned _
-      and io.Folder.stage(data: initial_state, at: initial_state_file, durable: true) returned _
+      and io.Folder.stage(data: initial_state, at: initial_state_name, durable: true) returned _
       and after io.Folder.stage returned _ { io.Folder.sync(path: "") returned _ }
   }
 
@@ -78,11 +77,11 @@ fn create_in(folder: io.Folder, plan_text: Str, initial_state: [u8]) {
   if not folder.list_names().is_empty() { fail folder.error("", :exists) }
 
   {
-    folder.stage(plan_draft, plan_text, at: plan_draft)
+    folder.stage(unfinished_plan_name, plan_text, at: unfinished_plan_name)
     folder.sync()
-    folder.stage(initial_state_file, initial_state, at: initial_state_file)
+    folder.stage(initial_state_name, initial_state, at: initial_state_name)
     folder.sync()
-    folder.rename_new(plan_draft, plan_file)
+    folder.rename_new(unfinished_plan_name, plan_name)
   } catch e {
     undo_unfinished_init(folder) catch _ {}  // If this fails too, the next init does it.
     fail e
@@ -95,14 +94,14 @@ fn undo_unfinished_init(folder: io.Folder) {
   claim never uses files except [files.read, io.Folder.remove]
   claim before io.Folder.remove(_, _, _) {
     last io.Folder.list_names returned names
-      and names.has(plan_draft)
-      and every name in names { name == plan_draft or name == initial_state_file }
+      and names.has(unfinished_plan_name)
+      and every name in names { name == unfinished_plan_name or name == initial_state_name }
   }
 
   found = folder.list_names()
-  if found == [plan_draft] or found == [plan_draft, initial_state_file] {
-    folder.remove(initial_state_file)
-    folder.remove(plan_draft)
+  if found == [unfinished_plan_name] or found == [unfinished_plan_name, initial_state_name] {
+    folder.remove(initial_state_name)
+    folder.remove(unfinished_plan_name)
   }
 }
 
@@ -112,7 +111,7 @@ pub fn open_to_edit(path: Path) -> RunFolder { with_plan(path, io.Folder.open_to
 fn with_plan(path: Path, take folder: io.Folder) -> RunFolder {
   (own, saved) = identity.of_run_in(folder)
   plan = json.decode_saved<Plan>(saved) catch json.Error(e) {
-    fail damaged(folder, plan_file, "{e}")
+    fail damaged(folder, plan_name, "{e}")
   }
 
   RunFolder { path, folder, own, last_round_at_start: last_round_in(folder, plan), plan }
@@ -145,8 +144,8 @@ pub fn RunFolder.join(self, name: Name) -> CopyLock {
   claim before presence.acquire(_, _) { are_opened_folders_ours() }
 
   if not @plan.roster.has(name) { fail error.other("{name} isn't on the roster") }
-  @folder.make_folders(presence.locks_folder, durable: false)  // Opening a round syncs it.
-  presence.acquire(@subfolder(presence.locks_folder), name)
+  @folder.make_folders(wrappers_name, durable: false)  // Opening a round syncs it.
+  presence.acquire(@subfolder(wrappers_name), name)
 }
 
 // A copy whose lock can't be examined is taken to be running, which at worst costs a wait.
@@ -174,19 +173,19 @@ fn RunFolder.publish(
     io.Folder.rename_new,
     io.Folder.sync,
   ]
-  claim before io.Folder.remove(_, removed, _) { removed == lock.draft_file() }
+  claim before io.Folder.remove(_, removed, _) { removed == draft_name(lock.name) }
 
   // The file only gets its name once it's whole and on the disk.
   claim before io.Folder.rename_new(_, from, to) {
     to == file
-      and from == lock.draft_file()
+      and from == draft_name(lock.name)
       and io.Folder.stage(data: contents, at: from, durable: true) returned _
   }
 
   // It goes into that round's folder, which was opened before the run was last seen to be ours.
   claim before io.Folder.rename_new(into: target) {
     are_opened_folders_ours() and any io.Folder.subfolder(_, name) returned opened {
-      name == round_folder(round) and target is some(destination) and identical(destination, opened)
+      name == round_name(round) and target is some(destination) and identical(destination, opened)
     }
   }
 
@@ -198,8 +197,8 @@ fn RunFolder.publish(
     }
   }
 
-  destination = @subfolder(round_folder(round))
-  draft = lock.draft_file()
+  destination = @subfolder(round_name(round))
+  draft = draft_name(lock.name)
   lock.folder.remove(draft, durable: false)  // A kill may have left one.
   lock.folder.stage(draft, contents, at: draft)
   if deadline is some(closes) {
@@ -238,9 +237,9 @@ fn RunFolder.hold_draft(self, lock: CopyLock, round: Int, deadline: Moment) {
 // Returns false if the deadline hasn't come.
 fn RunFolder.date_if_late(self, lock: CopyLock, deadline: Moment) -> Bool {
   claim never uses files except [files.read, file_details.set_metadata]
-  claim before file_details.set_metadata(path: touched) { touched == lock.draft_file() }
+  claim before file_details.set_metadata(path: touched) { touched == draft_name(lock.name) }
 
-  draft = lock.draft_file()
+  draft = draft_name(lock.name)
   while Clock.now() >= deadline {
     if file_details.metadata_of(lock.folder.open(draft)).changed.moment() >= deadline {
       return true
@@ -255,9 +254,9 @@ fn RunFolder.date_if_late(self, lock: CopyLock, deadline: Moment) -> Bool {
 
 // Returns the round's deadline, which is set by the first wrapper to get here.
 pub fn RunFolder.open_round(self, lock: CopyLock, round: Int) -> Moment {
-  if not @folder.exists(round_folder(round)) { @add_round_folder(lock, round) }
+  if not @folder.exists(round_name(round)) { @add_round_folder(lock, round) }
   @folder.sync()  // Whoever added it may not have yet.
-  if not @folder.exists(deadline_file(round)) {
+  if not @folder.exists(path_in_round(round, deadline_name)) {
     @publish(lock, round, deadline_name, "{json.encode(Clock.now() + @plan.time_allowed(round))}\n")
   }
 
@@ -269,17 +268,17 @@ pub fn RunFolder.open_round(self, lock: CopyLock, round: Int) -> Moment {
 // If it were made in place, a wrapper that froze just before could add it to another run.
 fn RunFolder.add_round_folder(self, lock: CopyLock, round: Int) {
   claim never uses files except [io.Folder.remove, io.Folder.make_folders, io.Folder.rename_new]
-  claim before io.Folder.remove(_, removed, _) { removed == lock.draft_file() }
+  claim before io.Folder.remove(_, removed, _) { removed == draft_name(lock.name) }
   claim before io.Folder.rename_new(_, from, to) {
-    from == lock.draft_file() and to == round_folder(round)
+    from == draft_name(lock.name) and to == round_name(round)
   }
 
-  draft = lock.draft_file()
+  draft = draft_name(lock.name)
   lock.folder.remove(draft, durable: false)
   lock.folder.make_folders(draft, durable: false)
   lock.folder.rename_new(
     draft,
-    round_folder(round),
+    round_name(round),
     into: @folder,
   ) catch io.Error { reason: :exists, .. } {
     lock.folder.remove(draft, durable: false)
@@ -292,7 +291,7 @@ pub fn RunFolder.deadline(self, round: Int) -> Moment? {
 }
 
 fn RunFolder.read_deadline(self, round: Int) -> Moment {
-  file = deadline_file(round)
+  file = path_in_round(round, deadline_name)
   saved = @folder.read(file)
   json.decode<Moment>(saved) catch e { fail damaged(@folder, file, "{e}") }
 }
@@ -346,7 +345,10 @@ pub fn RunFolder.posting<E>(
   }
 
   @read_posting(round, name, between_chunks) catch io.Error(problem) {
-    for file in [output_file(round, name), failure_file(round, name)] {
+    for file in [
+      path_in_round(round, output_name(name)),
+      path_in_round(round, failure_name(name)),
+    ] {
       if file_details.metadata_in(@folder, file) is some(details) and details.kind is :file {
         return Posting { vote: :unreadable("{problem.reason}"), arrived: details.changed.moment() }
       }
@@ -382,7 +384,8 @@ fn RunFolder.read_posting<E>(
 
   // It's this copy's vote, in this round.
   claim before io.Folder.open(_, file) {
-    file == output_file(round, name) or file == failure_file(round, name)
+    file == path_in_round(round, output_name(name))
+      or file == path_in_round(round, failure_name(name))
   }
 
   // A disk that fails doesn't make a copy seem not to have voted.
@@ -393,11 +396,11 @@ fn RunFolder.read_posting<E>(
       and every io.Folder.open failed e { e.reason is :missing | :is_folder | :link | :not_file }
   }
 
-  if @open_vote(output_file(round, name)) is some(output) {
+  if @open_vote(path_in_round(round, output_name(name))) is some(output) {
     return dated(:output(digest.of_file(output, between_chunks)), output)
   }
 
-  failure = try @open_vote(failure_file(round, name))
+  failure = try @open_vote(path_in_round(round, failure_name(name)))
   dated(:failure(failure.read_all(max_failure_bytes).utf8_lossy().trim()), failure)
 }
 
@@ -416,7 +419,7 @@ fn dated(take vote: Vote, file: io.File) -> Posting {
 
 // A watch only makes a wrapper react sooner, so it can do without, as when the machine has run out.
 pub fn RunFolder.watch(self, round: Int) -> TreeWatch? {
-  watch = file_watch.watch_tree("{@path}/{round_folder(round)}", []) catch _ { return none }
+  watch = file_watch.watch_tree("{@path}/{round_name(round)}", []) catch _ { return none }
 
   // It can only be set by name, and a watch on another run would be worse than none.
   is_ours = @is_at_its_path() catch _ { false }
@@ -427,16 +430,18 @@ fn RunFolder.is_at_its_path(self) -> Bool {
   io.stat(@path) is some(named) and @folder.stat() is some(own) and named.is_same_file(own)
 }
 
-pub fn RunFolder.is_sealed(self, round: Int) -> Bool { @folder.exists(decision_file(round)) }
+pub fn RunFolder.is_sealed(self, round: Int) -> Bool {
+  @folder.exists(path_in_round(round, decision_name))
+}
 
 // For a wrapper that's waiting. Fails if the round or the whole run has been removed.
-pub fn RunFolder.check_still_there(self, round: Int) { _ = @subfolder(round_folder(round)) }
+pub fn RunFolder.check_still_there(self, round: Int) { _ = @subfolder(round_name(round)) }
 
 // Another wrapper may have got there first, so act on what `follow` returns, and not on `proposal`.
 pub fn RunFolder.seal(self, lock: CopyLock, proposal: Decision) {
   // A power cut mustn't leave a decision without the outputs that it names.
   claim before RunFolder.publish(_, _, _, _) {
-    io.Folder.sync(path: round_folder(proposal.round)) returned _
+    io.Folder.sync(path: round_name(proposal.round)) returned _
   }
 
   // Every sealer of a round competes for the same name.
@@ -452,7 +457,7 @@ pub fn RunFolder.seal(self, lock: CopyLock, proposal: Decision) {
     @check_for_gap(proposal.round)
   }
 
-  @folder.sync(round_folder(proposal.round))
+  @folder.sync(round_name(proposal.round))
   @publish(lock, proposal.round, decision_name, "{json.pretty(json.encode(proposal))}\n")
 }
 
@@ -461,7 +466,7 @@ pub fn RunFolder.follow(self, edit run: Progress) -> Decision? {
   // A round is only taken to be undecided if its decision's file is missing.
   claim if succeeds and result is none and old run.phase is :open(round) {
     any io.Folder.read(_, file, _) failed e {
-      file == decision_file(round) and e.reason is :missing
+      file == path_in_round(round, decision_name) and e.reason is :missing
     }
   }
 
@@ -470,7 +475,7 @@ pub fn RunFolder.follow(self, edit run: Progress) -> Decision? {
 
   // Nobody is told of a decision until its folder has been synced, or the next round has begun.
   claim if succeeds and result is some(told) {
-    io.Folder.sync(path: round_folder(told.round)) returned _
+    io.Folder.sync(path: round_name(told.round)) returned _
       or RunFolder.has_round_after(_, told.round) returned true
   }
 
@@ -479,25 +484,29 @@ pub fn RunFolder.follow(self, edit run: Progress) -> Decision? {
   @check_not_replaced()
   found = try sealed
   if not run.advance(found) {
-    fail damaged(@folder, decision_file(round), "it doesn't follow from the rounds before it")
+    fail damaged(
+      @folder,
+      path_in_round(round, decision_name),
+      "it doesn't follow from the rounds before it",
+    )
   }
 
   found
 }
 
 fn RunFolder.read_decision(self, round: Int) -> Decision? {
-  file = decision_file(round)
+  file = path_in_round(round, decision_name)
   saved = @folder.read(file) catch io.Error { reason: :missing, .. } {
     @check_for_gap(round)
     return none
   }
 
   // Its sealer may not have synced it yet, and nobody may act on what a power cut could take back.
-  if not @has_round_after(round) { @folder.sync(round_folder(round)) }
+  if not @has_round_after(round) { @folder.sync(round_name(round)) }
   json.decode_saved<Decision>(saved) catch e { fail damaged(@folder, file, "{e}") }
 }
 
-fn RunFolder.has_round_after(self, round: Int) -> Bool { @folder.exists(round_folder(round + 1)) }
+fn RunFolder.has_round_after(self, round: Int) -> Bool { @folder.exists(round_name(round + 1)) }
 
 // Fails if the round's decision is missing, though a later round has begun.
 fn RunFolder.check_for_gap(self, round: Int) {
@@ -516,17 +525,21 @@ pub fn RunFolder.search_for_gap(self, round: Int) {
 // This comes after a later round is seen, since the others may seal and go on at any moment.
 fn RunFolder.insist_on_decision(self, round: Int) {
   if not @is_sealed(round) {
-    fail damaged(@folder, decision_file(round), "it's gone, though a later round has begun")
+    fail damaged(
+      @folder,
+      path_in_round(round, decision_name),
+      "it's gone, though a later round has begun",
+    )
   }
 }
 
 // Whether rounds may have come and gone unseen since this one began, or else the one before it.
 fn RunFolder.may_have_gone_past(self, round: Int) -> Bool {
   top = file_details.metadata_of(@folder)
-  newest = if @folder.exists(round_folder(round)) { round } else { round - 1 }
+  newest = if @folder.exists(round_name(round)) { round } else { round - 1 }
 
   // If this round has no deadline, it's being opened. If the one before has none, it's deleted.
-  began = @folder.stat(deadline_file(newest))?.modified else return newest < round
+  began = @folder.stat(path_in_round(newest, deadline_name))?.modified else return newest < round
   if top.modified <= began { return false }
 
   // A step's scratch files change the folder too, but not its links, which are its name, its dot,
@@ -540,18 +553,13 @@ fn last_round_in(folder: io.Folder, plan: Plan) -> Int {
   rounds.filter(round => round <= plan.rounds).max() else 0
 }
 
-fn round_named(name: Str) -> Int? {
-  round = try name.trim_prefix("round-").to_int()
-  if name == round_folder(round) { round } else { none }
-}
-
 // Every backer posted the same bytes, so a file that has since been damaged is passed over.
 pub fn RunFolder.load(self, agreed: Agreed) -> List<u8> {
   claim if succeeds { digest.of(result) == agreed.state }
 
   files: List<Text> = match agreed.source {
-    :initial => [initial_state_file]
-    :posted(round, backers) => backers.map(name => output_file(round, name))
+    :initial => [initial_state_name]
+    :posted(round, backers) => backers.map(name => path_in_round(round, output_name(name)))
   }
 
   for file in files {
@@ -566,11 +574,3 @@ pub fn RunFolder.load(self, agreed: Agreed) -> List<u8> {
 
   fail error.other("no copy of the agreed state can be read")
 }
-
-fn round_folder(round: Int) -> Text { "round-{round.zero_pad(6)}" }
-fn output_name(name: Name) -> Text { "{name}.output" }
-fn failure_name(name: Name) -> Text { "{name}.failure" }
-fn output_file(round: Int, name: Name) -> Text { "{round_folder(round)}/{output_name(name)}" }
-fn failure_file(round: Int, name: Name) -> Text { "{round_folder(round)}/{failure_name(name)}" }
-fn deadline_file(round: Int) -> Text { "{round_folder(round)}/{deadline_name}" }
-fn decision_file(round: Int) -> Text { "{round_folder(round)}/{decision_name}" }
