@@ -1,6 +1,7 @@
 import cli
 import exec
 import io
+import ./creation
 import ./digest
 import ./plan { Name, Plan, Positive, Roster }
 import ./presence
@@ -21,7 +22,7 @@ claim never uses files except [
   io.Folder.open_to_edit,
   io.Folder.make_folders,
   io.Folder.sync,
-  run_folder.create,
+  creation.create,
   presence.acquire,
   RunFolder.add_round_folder,
   RunFolder.publish,
@@ -71,7 +72,7 @@ const unfinished_code: u8 = 3
 const retired_code: u8 = 4
 
 fn init(path: Path, roster: Roster, options: InitOptions) {
-  claim before run_folder.create(_, saved, state) {
+  claim before creation.create(_, saved, state) {
     saved.roster == roster
       and saved.initial_state == digest.of(state)
       and saved.rounds == options.rounds
@@ -104,7 +105,7 @@ fn init(path: Path, roster: Roster, options: InitOptions) {
     retire_after: options.retire_after,
   }
 
-  run_folder.create(path, new_plan, initial_state)
+  creation.create(path, new_plan, initial_state)
 }
 
 fn play(run: RunFolder, name: Name, calculation: Step) -> wrapper.Ending {

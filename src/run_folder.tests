@@ -1,6 +1,7 @@
 import system { FakeDisk }
 import tasks
 import unix
+import ./creation
 import ./decision { Seat, decide }
 import ./schedule { Entry, Fault }
 
@@ -10,7 +11,7 @@ with Fs, Disk, FileInfo, FileControl = FakeDisk.new(), Process = unix.FakeProces
 fn two_votes_in() -> RunFolder {
   roster: List<Name> = ["a", "b", "c"]
   initial_state = digest.of("")
-  create(
+  creation.create(
     "run",
     Plan { roster, initial_state, rounds: 2, probation: 1, deadline: 5s, start_within: 0s },
     "",
@@ -47,7 +48,7 @@ test "a plan reads back as it was saved" (
     faults: [Entry { name: "a", first: 1, last: rounds, fault }],
   }
 
-  create("run", saved, "0")
+  creation.create("run", saved, "0")
   expect open_to_edit("run").plan == saved and open_to_read("run").plan == saved
 }
 
@@ -76,7 +77,7 @@ test "a vote outlasts a power cut, with its time, and no draft is left" {
 }
 
 test "a round stays open for the plan's deadline, and round 1 for the time to start as well" {
-  create("patient", Plan { ..two_votes_in().plan, deadline: 7s, start_within: 1m }, "")
+  creation.create("patient", Plan { ..two_votes_in().plan, deadline: 7s, start_within: 1m }, "")
   run = open_to_edit("patient")
   (round, allowed) = each((1, 67s), (2, 7s), (1000, 7s))
   lock = run.join("a")
@@ -152,7 +153,7 @@ test "a decision that has been read outlasts a power cut, though its sealer neve
 }
 
 test "no round after the first lists the run's folder, even if a step keeps scratch files there" {
-  create("long", Plan { ..two_votes_in().plan, roster: ["a"], rounds: 5 }, "")
+  creation.create("long", Plan { ..two_votes_in().plan, roster: ["a"], rounds: 5 }, "")
   before = Fs.list.calls.size
   run = open_to_edit("long")
   expect Fs.list.calls.size > before
