@@ -26,11 +26,13 @@ claim never uses files except [
   presence.acquire,
   RunFolder.add_round_folder,
   RunFolder.publish,
+  RunFolder.publish_vote,
 ]
 
 // So the claims on `Wrapper.play` cover every step, vote and seal.
 claim never uses programs except [wrapper.Wrapper.play, Exec.standard_stream]
 claim never uses RunFolder.publish except [wrapper.Wrapper.play]
+claim never uses RunFolder.publish_vote except [wrapper.Wrapper.play]
 
 // Lets redundant copies of a calculation vote on each round through shared files.
 type Action =

@@ -6,11 +6,11 @@ import file_details
 import file_watch { TreeWatch }
 import io
 import json
-import system
 import tasks
 import ./ballots { Posting, Vote }
 import ./decision { Decision }
 import ./digest
+import ./drafts { Draft, are_renames_synced, is_saved_draft }
 import ./identity { Identity }
 import ./layout {
   deadline_name, decision_name, draft_name, failure_name, initial_state_name, output_name,
@@ -19,6 +19,7 @@ import ./layout {
 import ./plan { Name, Plan }
 import ./presence { CopyLock }
 import ./progress { Agreed, Progress }
+import ./step { Attempt }
 
 // A wrapper's reason is one short line. It goes into the decision, which everyone has to read.
 const max_failure_bytes = 4096
@@ -82,103 +83,32 @@ pub fn RunFolder.is_running(self, name: Name) -> Bool {
   presence.is_running(@folder, name) catch _ { true }
 }
 
-// Exclusive creation: the file appears whole, unless its name is taken, and then the first stands.
-// This isn't `save_new`, where a wrapper that froze halfway would keep all the others out.
-fn RunFolder.publish(
-  self,
-  lock: CopyLock,
-  round: Int,
-  file: Str,
-  contents: [u8],
-  deadline: Moment? = none,
-  is_held: Bool = false,
-) {
+// Whether `target` is the round's folder, and was opened before the run was last seen to be ours.
+spec fn is_own_round_folder(target: read io.Folder?, round: Int) -> Bool {
+  are_opened_folders_ours() and any io.Folder.subfolder(_, name) returned opened {
+    name == round_name(round) and target is some(destination) and identical(destination, opened)
+  }
+}
+
+// Adds a file to the round's folder, unless its name is taken, and then the first stands.
+fn RunFolder.publish(self, lock: CopyLock, round: Int, name: Str, contents: [u8]) {
   claim never uses files except [
     RunFolder.subfolder,
     io.Folder.remove,
     io.Folder.stage,
-    RunFolder.date_if_late,
-    RunFolder.hold_draft,
     io.Folder.rename_new,
     io.Folder.sync,
   ]
   claim before io.Folder.remove(_, removed, _) { removed == draft_name(lock.name) }
-
-  // The file only gets its name once it's whole and on the disk.
-  claim before io.Folder.rename_new(_, from, to) {
-    to == file
-      and from == draft_name(lock.name)
-      and io.Folder.stage(data: contents, at: from, durable: true) returned _
+  claim before io.Folder.rename_new(_, from, to, into: target) {
+    is_saved_draft(from, lock, contents) and to == name and is_own_round_folder(target, round)
   }
 
-  // It goes into that round's folder, which was opened before the run was last seen to be ours.
-  claim before io.Folder.rename_new(into: target) {
-    are_opened_folders_ours() and any io.Folder.subfolder(_, name) returned opened {
-      name == round_name(round) and target is some(destination) and identical(destination, opened)
-    }
-  }
-
-  claim if succeeds {
-    after io.Folder.rename_new(into: target) returned _ {
-      any io.Folder.sync(synced, below) returned _ {
-        target is some(destination) and identical(synced, destination) and below == ""
-      }
-    }
-  }
+  claim if succeeds { are_renames_synced() }
 
   destination = @subfolder(round_name(round))
-  draft = draft_name(lock.name)
-  lock.folder.remove(draft, durable: false)  // A kill may have left one.
-  lock.folder.stage(draft, contents, at: draft)
-  if deadline is some(closes) {
-    if is_held { @hold_draft(lock, round, closes) } else { _ = @date_if_late(lock, closes) }
-  }
-
-  // A durable rename would begin by syncing the draft again, and the deadline could pass meanwhile.
-  lock.folder.rename_new(
-    draft,
-    file,
-    durable: false,
-    into: destination,
-  ) catch io.Error { reason: :exists, .. } {
-    return lock.folder.remove(draft, durable: false)
-  }
-
-  if deadline is not none { destination.sync(file) }  // The rename gave the vote its time.
-  destination.sync()
-  lock.folder.sync()  // Or a power cut could leave the draft as a second name.
-}
-
-// Waits until the saved draft is too late to count. Saving it after the deadline, or waiting on
-// after an early seal, would take time from the copy's next round.
-fn RunFolder.hold_draft(self, lock: CopyLock, round: Int, deadline: Moment) {
-  claim never uses files except [files.read, RunFolder.date_if_late]
-
-  loop {
-    is_sealed = @is_sealed(round)
-    @check_still_there(round)
-    if @date_if_late(lock, deadline) or is_sealed { return }
-    _ = tasks.sleep(min(deadline - Clock.now(), hold_interval))
-  }
-}
-
-// A file's ctime lags the clock by some milliseconds, so a vote that's just late would seem timely.
-// Returns false if the deadline hasn't come.
-fn RunFolder.date_if_late(self, lock: CopyLock, deadline: Moment) -> Bool {
-  claim never uses files except [files.read, file_details.set_metadata]
-  claim before file_details.set_metadata(path: touched) { touched == draft_name(lock.name) }
-
-  draft = draft_name(lock.name)
-  while Clock.now() >= deadline {
-    if file_details.metadata_of(lock.folder.open(draft)).changed.moment() >= deadline {
-      return true
-    }
-
-    _ = tasks.sleep(1ms)
-    file_details.set_metadata(lock.folder, draft, modified: system.FileTime.of(deadline))
-  }
-
-  false
+  draft = drafts.of_file(lock, contents)
+  if draft.rename_into(destination, name) { draft.sync_rename(destination) }
 }
 
 // Returns the round's deadline, which is set by the first wrapper to get here.
@@ -194,7 +124,6 @@ pub fn RunFolder.open_round(self, lock: CopyLock, round: Int) -> Moment {
   deadline
 }
 
-// If it were made in place, a wrapper that froze just before could add it to another run.
 fn RunFolder.add_round_folder(self, lock: CopyLock, round: Int) {
   claim never uses files except [io.Folder.remove, io.Folder.make_folders, io.Folder.rename_new]
   claim before io.Folder.remove(_, removed, _) { removed == draft_name(lock.name) }
@@ -202,16 +131,7 @@ fn RunFolder.add_round_folder(self, lock: CopyLock, round: Int) {
     from == draft_name(lock.name) and to == round_name(round)
   }
 
-  draft = draft_name(lock.name)
-  lock.folder.remove(draft, durable: false)
-  lock.folder.make_folders(draft, durable: false)
-  lock.folder.rename_new(
-    draft,
-    round_name(round),
-    into: @folder,
-  ) catch io.Error { reason: :exists, .. } {
-    lock.folder.remove(draft, durable: false)
-  }
+  _ = drafts.of_folder(lock).rename_into(@folder, round_name(round), durable: true)
 }
 
 // Returns none if no wrapper has opened the round.
@@ -225,37 +145,97 @@ fn RunFolder.read_deadline(self, round: Int) -> Moment {
   json.decode<Moment>(saved) catch e { fail damaged(@folder, file, "{e}") }
 }
 
-// A vote that `is_held` is kept back until it can't count.
-pub fn RunFolder.post_output(
+// When a vote is posted. One that's `held` is kept back until it can't count.
+pub type Timing = at_once | held
+
+// A step that ran out of time has nothing to post.
+pub fn RunFolder.post(
   self,
   lock: CopyLock,
   round: Int,
-  output: [u8],
+  attempt: Attempt,
   deadline: Moment,
-  is_held: Bool = false,
+  timing: Timing = :at_once,
 ) {
-  claim if succeeds {
-    RunFolder.publish(round: round, file: output_name(lock.name), contents: output) returned _
+  claim before RunFolder.publish_vote(_, _, posted_in, name, contents, closes, when) {
+    posted_in == round and closes == deadline and when == timing and match attempt {
+      :output(output) => name == output_name(lock.name) and contents == output
+      :failure(why) => name == failure_name(lock.name) and contents == "{why}\n".bytes
+      :out_of_time => false
+    }
   }
 
-  @publish(lock, round, output_name(lock.name), output, deadline, is_held)
+  claim if succeeds and attempt is not :out_of_time { RunFolder.publish_vote returned _ }
+
+  match attempt {
+    :output(output) => @publish_vote(lock, round, output_name(lock.name), output, deadline, timing)
+    :failure(why) =>
+      @publish_vote(lock, round, failure_name(lock.name), "{why}\n", deadline, timing)
+    :out_of_time => {}
+  }
 }
 
-pub fn RunFolder.post_failure(
+// A vote differs from a round's other files in that its time matters.
+fn RunFolder.publish_vote(
   self,
   lock: CopyLock,
   round: Int,
-  why: Str,
+  name: Str,
+  contents: [u8],
   deadline: Moment,
-  is_held: Bool = false,
+  timing: Timing,
 ) {
-  claim before RunFolder.publish(_, _, _, file, contents) {
-    file == failure_name(lock.name) and contents == "{why}\n".bytes
+  claim never uses files except [
+    files.read,
+    io.Folder.remove,
+    io.Folder.stage,
+    Draft.touch,
+    io.Folder.rename_new,
+    io.Folder.sync,
+  ]
+  claim before io.Folder.remove(_, removed, _) { removed == draft_name(lock.name) }
+  claim before io.Folder.rename_new(_, from, to, into: target) {
+    is_saved_draft(from, lock, contents) and to == name and is_own_round_folder(target, round)
   }
 
-  claim if succeeds { RunFolder.publish returned _ }
+  claim if succeeds { are_renames_synced() }
+  claim before RunFolder.hold(_, _, _, _) { timing is :held }
 
-  @publish(lock, round, failure_name(lock.name), "{why}\n", deadline, is_held)
+  destination = @subfolder(round_name(round))
+  draft = drafts.of_file(lock, contents)
+  match timing {
+    :at_once => date_if_late(draft, deadline)
+    :held => @hold(draft, round, deadline)
+  }
+
+  if draft.rename_into(destination, name) {
+    destination.sync(name)  // The rename gave the vote its time.
+    draft.sync_rename(destination)
+  }
+}
+
+// Waits until the saved draft is too late to count. Saving it after the deadline, or waiting on
+// after an early seal, would take time from the copy's next round.
+fn RunFolder.hold(self, draft: Draft, round: Int, deadline: Moment) {
+  claim never uses files except [files.read, Draft.touch]
+
+  loop {
+    is_sealed = @is_sealed(round)
+    @check_still_there(round)
+    date_if_late(draft, deadline)
+    if is_sealed or (Clock.now() >= deadline and draft.changed() >= deadline) { return }
+    _ = tasks.sleep(min(deadline - Clock.now(), hold_interval))
+  }
+}
+
+// A file's ctime lags the clock by some milliseconds, so a vote that's just late would seem timely.
+fn date_if_late(draft: Draft, deadline: Moment) {
+  claim never uses files except [files.read, Draft.touch]
+
+  while Clock.now() >= deadline and draft.changed() < deadline {
+    _ = tasks.sleep(1ms)
+    draft.touch(deadline)
+  }
 }
 
 // A vote that can't be read is dated like any other, so that one bad file needn't stop the run.

@@ -7,6 +7,8 @@ import ./schedule { Entry, Fault }
 
 with Fs, Disk, FileInfo, FileControl = FakeDisk.new(), Process = unix.FakeProcess.new()
 
+fn output(text: Str) -> Attempt { :output(copy text.bytes) }
+
 // A run in whose first round a and b have posted x.
 fn two_votes_in() -> RunFolder {
   roster: List<Name> = ["a", "b", "c"]
@@ -19,7 +21,7 @@ fn two_votes_in() -> RunFolder {
   run = open_to_edit("run")
   for name in roster[..2] {
     lock = run.join(name)
-    run.post_output(lock, 1, "x", run.open_round(lock, 1))
+    run.post(lock, 1, output("x"), run.open_round(lock, 1))
   }
 
   run
@@ -59,7 +61,7 @@ test "the first deadline, vote and seal stand" {
   _ = tasks.sleep(1s)
   expect run.open_round(lock, 1) == deadline
 
-  run.post_output(lock, 1, "y", deadline)
+  run.post(lock, 1, output("y"), deadline)
   expect run.posting(1, "a")?.vote == Vote.output(digest.of("x"))
 
   run.seal_as("b")
@@ -96,7 +98,7 @@ test "a failure is a vote, and a folder or a link isn't" {
 
   expect run.posting(1, "c") is none
   lock = run.join("c")
-  run.post_failure(lock, 1, "it exited with 1", run.open_round(lock, 1))
+  run.post(lock, 1, :failure("it exited with 1"), run.open_round(lock, 1))
   expect run.posting(1, "c")?.vote == Vote.failure("it exited with 1")
 }
 
@@ -167,7 +169,7 @@ test "no round after the first lists the run's folder, even if a step keeps scra
     deadline = run.open_round(lock, round)
     _ = tasks.sleep(1s)
     if has_scratch_files { io.save("long/scratch", "") }
-    run.post_output(lock, round, "x", deadline)
+    run.post(lock, round, output("x"), deadline)
     seats = latest.members.map(member => Seat { member, posting: run.posting(round, "a") })
     run.seal(lock, decide(round, seats, deadline, "a"))
     expect run.follow(edit latest) is not none

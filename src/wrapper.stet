@@ -78,7 +78,8 @@ fn Wrapper.play(self, round: Positive, latest: Progress) {
   claim before Step.run(_, _, _, state, _) { digest.of(state) == latest.agreed.state }
 
   // The claims on `vote` and `see_sealed` cover every vote and seal.
-  claim never uses RunFolder.publish except [RunFolder.open_round, Wrapper.vote, Wrapper.see_sealed]
+  claim never uses RunFolder.publish except [RunFolder.open_round, Wrapper.see_sealed]
+  claim never uses RunFolder.publish_vote except [Wrapper.vote]
 
   // The deadline that all the wrappers share is the one that closes the round and judges its votes.
   claim before is_due(_, closes, _) { RunFolder.open_round(round: round) returned closes }
@@ -96,10 +97,8 @@ fn Wrapper.play(self, round: Positive, latest: Progress) {
   // what's posted is exactly what its step printed.
   spec fault = @run.plan.fault_for(@lock.name, round)
   claim before Step.run(_, _, _, _, _) { RunFolder.posting(_, round, @lock.name) returned none }
-  claim before RunFolder.post_output(_, _, posted_in, posted) {
-    posted_in == round
-      and last Step.run(round: round) returned :output(printed)
-      and (fault is not none or posted == printed)
+  claim before RunFolder.post(_, _, _, posted) {
+    last Step.run(round: round) returned attempt and (fault is not none or posted == attempt)
   }
 
   // The only fault that's applied is this copy's for this round, and what's posted is its result.
@@ -107,31 +106,16 @@ fn Wrapper.play(self, round: Positive, latest: Progress) {
     applied == fault and last Step.run(round: round, state: state) returned attempt
   }
 
-  claim before RunFolder.post_output(_, _, _, posted, _, is_held) {
-    is_held == (fault is some(:late))
-      and last injection.apply returned some(:output(made))
+  claim before RunFolder.post(_, _, posted_in, posted, _, timing) {
+    posted_in == round
+      and (timing is :held) == (fault is some(:late))
+      and last injection.apply returned some(made)
       and posted == made
   }
 
-  claim before RunFolder.post_failure(_, _, posted_in, why, _, is_held) {
-    posted_in == round
-      and is_held == (fault is some(:late))
-      and last injection.apply returned some(:failure(made))
-      and why == made
-  }
-
-  claim before RunFolder.hold_draft(_, _, _, _) { fault is some(:late) }
-
-  // Whatever a step comes to in time is posted, unless silence is planned.
+  // Whatever a step comes to is handed to `post`, unless silence is planned.
   claim if succeeds and fault is not some(:silent) {
-    after Step.run returned attempt {
-      match attempt {
-        :output(_) => RunFolder.post_output returned _
-          or (fault is some(:crash | :flip(_)) and RunFolder.post_failure returned _)
-        :failure(_) => RunFolder.post_failure(round: round) returned _
-        :out_of_time => true
-      }
-    }
+    after Step.run returned _ { RunFolder.post returned _ }
   }
 
   // The round is decided for the full roster, with each copy's true standing.
@@ -167,12 +151,7 @@ fn Wrapper.vote(self, round: Positive, agreed: Agreed, deadline: Moment) {
   attempt = @step.run(@lock.name, round, state, deadline - Clock.now())
   fault = @run.plan.fault_for(@lock.name, round)
   to_post = injection.apply(fault, attempt, state) else return
-  is_held = fault is some(:late)
-  match to_post {
-    :output(output) => @run.post_output(@lock, round, output, deadline, is_held)
-    :failure(why) => @run.post_failure(@lock, round, why, deadline, is_held)
-    :out_of_time => {}
-  }
+  @run.post(@lock, round, to_post, deadline, if fault is some(:late) { :held } else { :at_once })
 }
 
 spec fn is_as_found(round: Positive, seat: Seat) -> Bool {
