@@ -12,6 +12,7 @@ import ./run_folder { RunFolder }
 import ./schedule { Schedule }
 import ./step { Step }
 import ./step_log
+import ./vote_files
 import ./wrapper
 
 // Votes and decisions are written only by exclusive creation. This says nothing of what a step
@@ -26,13 +27,13 @@ claim never uses files except [
   presence.acquire,
   RunFolder.add_round_folder,
   RunFolder.publish,
-  RunFolder.publish_vote,
+  vote_files.publish,
 ]
 
 // So the claims on `Wrapper.play` cover every step, vote and seal.
 claim never uses programs except [wrapper.Wrapper.play, Exec.standard_stream]
 claim never uses RunFolder.publish except [wrapper.Wrapper.play]
-claim never uses RunFolder.publish_vote except [wrapper.Wrapper.play]
+claim never uses vote_files.publish except [wrapper.Wrapper.play]
 
 // Lets redundant copies of a calculation vote on each round through shared files.
 type Action =

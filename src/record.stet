@@ -9,6 +9,7 @@ import ./probation { member_after }
 import ./progress { Phase, Progress }
 import ./run_folder { RunFolder }
 import ./schedule { Fault }
+import ./vote_files
 
 pub fn print(run: RunFolder) -> Phase {
   claim never uses files except [files.read, io.Folder.sync]
@@ -38,7 +39,7 @@ fn print_sealed(run: RunFolder, sealed: Decision) {
   Console.print("{headline(sealed)}, sealed by {sealed.sealed_by}")
   for ballot in sealed.ballots {
     if ballot.member.is_retired() { continue }
-    posted = run.posting(sealed.round, ballot.member.name)?.vote
+    posted = vote_files.find(run, sealed.round, ballot.member.name)?.vote
     told = describe(ballot, sealed, run.plan)
     fault = run.plan.fault_for(ballot.member.name, sealed.round)
     Console.print("  {told}{note_on_file(ballot.vote, posted)}{mark(fault)}")
@@ -49,12 +50,12 @@ fn print_open(run: RunFolder, round: Int, members: [Member]) {
   // Every remaining copy's vote is looked for, and each one that's found is printed.
   claim if succeeds {
     every member in members {
-      member.retired_in is not none or RunFolder.posting(_, round, member.name) returned _
+      member.retired_in is not none or vote_files.find(_, round, member.name) returned _
     }
   }
 
   claim if succeeds {
-    after RunFolder.posting(_, _, name) returned some(found) {
+    after vote_files.find(_, _, name) returned some(found) {
       last RunFolder.deadline(round: round) returned closes and any member in members {
         member.name == name
           and Console.print(
@@ -69,14 +70,14 @@ fn print_open(run: RunFolder, round: Int, members: [Member]) {
   Console.print("round {round}: not decided yet")
   var votes = List<(Member, Posting)>()
   for member in members {
-    invariant every RunFolder.posting(_, _, name) returned found {
+    invariant every vote_files.find(_, _, name) returned found {
       found is none or any vote in votes {
         members.has(vote.0) and vote.0.name == name and found == vote.1
       }
     }
 
     if member.is_retired() { continue }
-    if run.posting(round, member.name) is some(posted) { votes.push((member, posted)) }
+    if vote_files.find(run, round, member.name) is some(posted) { votes.push((member, posted)) }
   }
 
   // This is read last. Otherwise it could be set, and a late vote posted, in between.

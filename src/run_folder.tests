@@ -2,15 +2,18 @@ import system { FakeDisk }
 import tasks
 import unix
 import ./creation
+import ./ballots { Vote }
 import ./decision { Seat, decide }
 import ./schedule { Entry, Fault }
+import ./step { Attempt }
+import ./vote_files
 
 with Fs, Disk, FileInfo, FileControl = FakeDisk.new(), Process = unix.FakeProcess.new()
 
 fn output(text: Str) -> Attempt { :output(copy text.bytes) }
 
 // A run in whose first round a and b have posted x.
-fn two_votes_in() -> RunFolder {
+pub fn two_votes_in() -> RunFolder {
   roster: List<Name> = ["a", "b", "c"]
   initial_state = digest.of("")
   creation.create(
@@ -21,7 +24,7 @@ fn two_votes_in() -> RunFolder {
   run = open_to_edit("run")
   for name in roster[..2] {
     lock = run.join(name)
-    run.post(lock, 1, output("x"), run.open_round(lock, 1))
+    vote_files.post(run, lock, 1, output("x"), run.open_round(lock, 1))
   }
 
   run
@@ -29,7 +32,8 @@ fn two_votes_in() -> RunFolder {
 
 fn RunFolder.seal_as(self, name: Name) {
   lock = @join(name)
-  seats = Progress(@plan).members.map(member => Seat { member, posting: @posting(1, member.name) })
+  seats = Progress(@plan).members
+    .map(member => Seat { member, posting: vote_files.find(self, 1, member.name) })
   @seal(lock, decide(1, seats, @open_round(lock, 1), name))
 }
 
@@ -61,21 +65,12 @@ test "the first deadline, vote and seal stand" {
   _ = tasks.sleep(1s)
   expect run.open_round(lock, 1) == deadline
 
-  run.post(lock, 1, output("y"), deadline)
-  expect run.posting(1, "a")?.vote == Vote.output(digest.of("x"))
+  vote_files.post(run, lock, 1, output("y"), deadline)
+  expect vote_files.find(run, 1, "a")?.vote == Vote.output(digest.of("x"))
 
   run.seal_as("b")
   run.seal_as("c")
   expect run.read_decision(1)?.sealed_by == "b"
-}
-
-test "a vote outlasts a power cut, with its time, and no draft is left" {
-  // The disk's clock may tick between saving the draft and renaming it.
-  _ = tasks.sleep(1ms * each(0..10))
-  posted = two_votes_in().posting(1, "b") else panic("b has voted")
-  Disk.restart(each(0..10))
-  expect open_to_read("run").posting(1, "b") == posted
-  expect not io.exists("run/wrappers/b.draft")
 }
 
 test "a round stays open for the plan's deadline, and round 1 for the time to start as well" {
@@ -86,34 +81,6 @@ test "a round stays open for the plan's deadline, and round 1 for the time to st
   before = Clock.now()
   deadline = run.open_round(lock, round)
   expect before + allowed <= deadline <= Clock.now() + allowed
-}
-
-test "a failure is a vote, and a folder or a link isn't" {
-  run = two_votes_in()
-  if each(true, false) {
-    io.make_folders("run/round-000001/c.output")
-  } else {
-    file_details.make_symlink("a.output", "run/round-000001/c.output")
-  }
-
-  expect run.posting(1, "c") is none
-  lock = run.join("c")
-  run.post(lock, 1, :failure("it exited with 1"), run.open_round(lock, 1))
-  expect run.posting(1, "c")?.vote == Vote.failure("it exited with 1")
-}
-
-test "a vote that can't be read isn't taken for a missing one" {
-  run = two_votes_in()
-  Fs.denied = ["run/round-000001/a.output"]
-  expect run.posting(1, "a") fails io.Error { reason: :denied, .. }
-}
-
-test "a failure that's too long to go in a decision counts as unreadable" {
-  run = two_votes_in()
-  why = "x".repeat(each(4096, 4097))
-  io.save("run/round-000001/c.failure", why)
-  vote = run.posting(1, "c")?.vote
-  expect if why.size == 4096 { vote == Vote.failure(why) } else { vote is some(:unreadable(_)) }
 }
 
 test "a copy whose lock can't be examined isn't taken for dead" {
@@ -169,8 +136,8 @@ test "no round after the first lists the run's folder, even if a step keeps scra
     deadline = run.open_round(lock, round)
     _ = tasks.sleep(1s)
     if has_scratch_files { io.save("long/scratch", "") }
-    run.post(lock, round, output("x"), deadline)
-    seats = latest.members.map(member => Seat { member, posting: run.posting(round, "a") })
+    vote_files.post(run, lock, round, output("x"), deadline)
+    seats = latest.members.map(member => Seat { member, posting: vote_files.find(run, round, "a") })
     run.seal(lock, decide(round, seats, deadline, "a"))
     expect run.follow(edit latest) is not none
     expect round == 1 or Fs.list.calls.size == so_far

@@ -15,6 +15,7 @@ import ./progress { Agreed, Phase, Progress }
 import ./record
 import ./run_folder { RunFolder }
 import ./step { Step }
+import ./vote_files
 
 // A watch doesn't report that a wrapper has died or that the clock was set.
 const recheck_interval = 250ms
@@ -79,7 +80,7 @@ fn Wrapper.play(self, round: Positive, latest: Progress) {
 
   // The claims on `vote` and `see_sealed` cover every vote and seal.
   claim never uses RunFolder.publish except [RunFolder.open_round, Wrapper.see_sealed]
-  claim never uses RunFolder.publish_vote except [Wrapper.vote]
+  claim never uses vote_files.publish except [Wrapper.vote]
 
   // The deadline that all the wrappers share is the one that closes the round and judges its votes.
   claim before is_due(_, closes, _) { RunFolder.open_round(round: round) returned closes }
@@ -96,8 +97,8 @@ fn Wrapper.play(self, round: Positive, latest: Progress) {
   // A copy that has voted gets no second try. Unless a fault is planned for it in this round,
   // what's posted is exactly what its step printed.
   spec fault = @run.plan.fault_for(@lock.name, round)
-  claim before Step.run(_, _, _, _, _) { RunFolder.posting(_, round, @lock.name) returned none }
-  claim before RunFolder.post(_, _, _, posted) {
+  claim before Step.run(_, _, _, _, _) { vote_files.find(_, round, @lock.name) returned none }
+  claim before vote_files.post(_, _, _, posted) {
     last Step.run(round: round) returned attempt and (fault is not none or posted == attempt)
   }
 
@@ -106,7 +107,7 @@ fn Wrapper.play(self, round: Positive, latest: Progress) {
     applied == fault and last Step.run(round: round, state: state) returned attempt
   }
 
-  claim before RunFolder.post(_, _, posted_in, posted, _, timing) {
+  claim before vote_files.post(_, _, posted_in, posted, _, timing) {
     posted_in == round
       and (timing is :held) == (fault is some(:late))
       and last injection.apply returned some(made)
@@ -115,7 +116,7 @@ fn Wrapper.play(self, round: Positive, latest: Progress) {
 
   // Whatever a step comes to is handed to `post`, unless silence is planned.
   claim if succeeds and fault is not some(:silent) {
-    after Step.run returned _ { RunFolder.post returned _ }
+    after Step.run returned _ { vote_files.post returned _ }
   }
 
   // The round is decided for the full roster, with each copy's true standing.
@@ -126,7 +127,7 @@ fn Wrapper.play(self, round: Positive, latest: Progress) {
   deadline = @run.open_round(@lock, round)
 
   // A wrapper that was restarted may have voted already.
-  if @run.posting(round, @lock.name) is none { @vote(round, latest.agreed, deadline) }
+  if vote_files.find(@run, round, @lock.name) is none { @vote(round, latest.agreed, deadline) }
   @see_sealed(round, latest.members, deadline)
 }
 
@@ -151,11 +152,18 @@ fn Wrapper.vote(self, round: Positive, agreed: Agreed, deadline: Moment) {
   attempt = @step.run(@lock.name, round, state, deadline - Clock.now())
   fault = @run.plan.fault_for(@lock.name, round)
   to_post = injection.apply(fault, attempt, state) else return
-  @run.post(@lock, round, to_post, deadline, if fault is some(:late) { :held } else { :at_once })
+  vote_files.post(
+    @run,
+    @lock,
+    round,
+    to_post,
+    deadline,
+    if fault is some(:late) { :held } else { :at_once },
+  )
 }
 
 spec fn is_as_found(round: Positive, seat: Seat) -> Bool {
-  seat.posting is none or RunFolder.posting(_, round, seat.member.name) returned seat.posting
+  seat.posting is none or vote_files.find(_, round, seat.member.name) returned seat.posting
 }
 
 // A seat with no known vote has been looked at since the clock was last read, unless it's retired.
@@ -163,7 +171,7 @@ spec fn is_fresh(round: Positive, seat: Seat) -> Bool {
   has_known_vote(seat)
     or seat.member.retired_in is not none
     or after Clock.now returned _ {
-      RunFolder.posting(_, round, seat.member.name) returned seat.posting
+      vote_files.find(_, round, seat.member.name) returned seat.posting
         and RunFolder.is_running(_, seat.member.name) returned seat.is_running
     }
 }
@@ -172,9 +180,9 @@ spec fn is_fresh(round: Positive, seat: Seat) -> Bool {
 spec fn is_seen_last(round: Positive, seat: Seat) -> Bool {
   has_known_vote(seat)
     or seat.member.retired_in is not none
-    or after RunFolder.posting returned some(other) {
+    or after vote_files.find returned some(other) {
       other.vote is :unreadable(_)
-        or (RunFolder.posting(_, round, seat.member.name) returned seat.posting
+        or (vote_files.find(_, round, seat.member.name) returned seat.posting
           and RunFolder.is_running(_, seat.member.name) returned seat.is_running)
     }
 }
@@ -246,20 +254,20 @@ fn Wrapper.look_at(self, round: Positive, edit seat: Seat) {
   // In the other order, a copy that voted and died in between would seem never to have voted.
   claim if succeeds {
     after RunFolder.is_running(_, name) returned _ {
-      RunFolder.posting(_, round, name) returned seat.posting
+      vote_files.find(_, round, name) returned seat.posting
     }
   }
 
   // Nothing that a retired copy leaves in the folder can slow a round down, or stop it.
   claim if old seat.member.retired_in is not none {
-    succeeds and RunFolder.posting never called and RunFolder.is_running never called
+    succeeds and vote_files.find never called and RunFolder.is_running never called
   }
 
   if seat.is_read() or seat.member.is_retired() { return }
   seat.is_running = @run.is_running(seat.member.name)
 
   // A faulty vote may be huge, and after a seal, reading on would use up the next round's time.
-  seat.posting = @run.posting(round, seat.member.name, () => {
+  seat.posting = vote_files.find(@run, round, seat.member.name, () => {
     if @run.is_sealed(round) { fail AlreadySealed {} }
   })
 }
