@@ -1,6 +1,8 @@
 // The files that a run's wrappers share. layout.stet has their names.
 //
 // No file is ever changed once it has its name, and nothing here waits for another wrapper.
+part run_checks
+
 import error
 import file_details
 import file_watch { TreeWatch }
@@ -42,19 +44,12 @@ fn damaged(folder: io.Folder, file: Str, why: LogLine) -> error.Error {
   error.other("{folder.name_of(file)} is damaged: {why}")
 }
 
-// If this succeeds, all that was read or opened before it belongs to this run.
-pub fn RunFolder.check_not_replaced(self) {
-  if not @own.is_in(@folder) {
-    fail error.other("the run in {@folder.name} has been removed or replaced")
-  }
-}
-
 spec fn are_opened_folders_ours() -> Bool {
   after io.Folder.subfolder returned _ { Identity.is_in returned true }
 }
 
 // Unlike its name, the open folder can't come to stand for another run's.
-pub fn RunFolder.subfolder(self, name: Str) -> io.Folder {
+pub fn RunFolder.open_own_folder(self, name: Str) -> io.Folder {
   opened = @folder.subfolder(name)
   @check_not_replaced()
   opened
@@ -66,7 +61,7 @@ pub fn RunFolder.join(self, name: Name) -> CopyLock {
 
   if not @plan.roster.has(name) { fail error.other("{name} isn't on the roster") }
   @folder.make_folders(wrappers_name, durable: false)  // Opening a round syncs it.
-  presence.acquire(@subfolder(wrappers_name), name)
+  presence.acquire(@open_own_folder(wrappers_name), name)
 }
 
 // A copy whose lock can't be examined is taken to be running, which at worst costs a wait.
@@ -84,7 +79,7 @@ pub spec fn is_own_round_folder(target: read io.Folder?, round: Int) -> Bool {
 // Adds a file to the round's folder, unless its name is taken, and then the first stands.
 fn RunFolder.publish(self, lock: CopyLock, round: Int, name: Str, contents: [u8]) {
   claim never uses files except [
-    RunFolder.subfolder,
+    RunFolder.open_own_folder,
     io.Folder.remove,
     io.Folder.stage,
     io.Folder.rename_new,
@@ -97,7 +92,7 @@ fn RunFolder.publish(self, lock: CopyLock, round: Int, name: Str, contents: [u8]
 
   claim if succeeds { are_renames_synced() }
 
-  destination = @subfolder(round_name(round))
+  destination = @open_own_folder(round_name(round))
   draft = drafts.of_file(lock, contents)
   if draft.rename_into(destination, name) { draft.sync_rename(destination) }
 }
@@ -153,9 +148,6 @@ pub fn RunFolder.is_sealed(self, round: Int) -> Bool {
   @folder.exists(path_in_round(round, decision_name))
 }
 
-// For a wrapper that's waiting. Fails if the round or the whole run has been removed.
-pub fn RunFolder.check_still_there(self, round: Int) { _ = @subfolder(round_name(round)) }
-
 // Another wrapper may have got there first, so act on what `follow` returns, and not on `proposal`.
 pub fn RunFolder.seal(self, lock: CopyLock, proposal: Decision) {
   // A power cut mustn't leave a decision without the outputs that it names.
@@ -168,14 +160,7 @@ pub fn RunFolder.seal(self, lock: CopyLock, proposal: Decision) {
     round == proposal.round and file == decision_name
   }
 
-  // A wrapper that froze just as it opened a round may have made a deleted one's folder again. That
-  // hides the signs of later rounds, but on its own there, it can only propose a halt.
-  if proposal.outcome is :halted {
-    @search_for_gap(proposal.round)
-  } else {
-    @check_for_gap(proposal.round)
-  }
-
+  @check_before_seal(proposal)
   @folder.sync(round_name(proposal.round))
   @publish(lock, proposal.round, decision_name, "{json.pretty(json.encode(proposal))}\n")
 }
@@ -195,7 +180,7 @@ pub fn RunFolder.follow(self, edit run: Progress) -> Decision? {
   // Nobody is told of a decision until its folder has been synced, or the next round has begun.
   claim if succeeds and result is some(told) {
     io.Folder.sync(path: round_name(told.round)) returned _
-      or RunFolder.has_round_after(_, told.round) returned true
+      or RunFolder.has_next_round(_, told.round) returned true
   }
 
   :open(round) = run.phase else return none
@@ -216,61 +201,16 @@ pub fn RunFolder.follow(self, edit run: Progress) -> Decision? {
 fn RunFolder.read_decision(self, round: Int) -> Decision? {
   file = path_in_round(round, decision_name)
   saved = @folder.read(file) catch io.Error { reason: :missing, .. } {
-    @check_for_gap(round)
+    @check_on_missing_decision(round)
     return none
   }
 
   // Its sealer may not have synced it yet, and nobody may act on what a power cut could take back.
-  if not @has_round_after(round) { @folder.sync(round_name(round)) }
+  if not @has_next_round(round) { @folder.sync(round_name(round)) }
   json.decode_saved<Decision>(saved) catch e { fail damaged(@folder, file, "{e}") }
 }
 
-fn RunFolder.has_round_after(self, round: Int) -> Bool { @folder.exists(round_name(round + 1)) }
-
-// Fails if the round's decision is missing, though a later round has begun.
-fn RunFolder.check_for_gap(self, round: Int) {
-  if round < @last_round_at_start or @has_round_after(round) {
-    @insist_on_decision(round)
-  } else if @may_have_gone_past(round) {
-    @search_for_gap(round)
-  }
-}
-
-// Like `check_for_gap`, but always lists the folder, which is too slow to do in every round.
-pub fn RunFolder.search_for_gap(self, round: Int) {
-  if round < last_round_in(@folder, @plan) { @insist_on_decision(round) }
-}
-
-// This comes after a later round is seen, since the others may seal and go on at any moment.
-fn RunFolder.insist_on_decision(self, round: Int) {
-  if not @is_sealed(round) {
-    fail damaged(
-      @folder,
-      path_in_round(round, decision_name),
-      "it's gone, though a later round has begun",
-    )
-  }
-}
-
-// Whether rounds may have come and gone unseen since this one began, or else the one before it.
-fn RunFolder.may_have_gone_past(self, round: Int) -> Bool {
-  top = file_details.metadata_of(@folder)
-  newest = if @folder.exists(round_name(round)) { round } else { round - 1 }
-
-  // If this round has no deadline, it's being opened. If the one before has none, it's deleted.
-  began = @folder.stat(path_in_round(newest, deadline_name))?.modified else return newest < round
-  if top.modified <= began { return false }
-
-  // A step's scratch files change the folder too, but not its links, which are its name, its dot,
-  // the locks' folder and the rounds. And it takes a whole deadline to leave a wrapper behind.
-  top.links - 3 != newest or Clock.now() >= began.moment() + @plan.deadline
-}
-
-// The latest of the run's rounds that has a folder, or 0 if none has.
-fn last_round_in(folder: io.Folder, plan: Plan) -> Int {
-  rounds = folder.list_names().filter_map(name => round_named(name))
-  rounds.filter(round => round <= plan.rounds).max() else 0
-}
+fn RunFolder.has_next_round(self, round: Int) -> Bool { @folder.exists(round_name(round + 1)) }
 
 // Every backer posted the same bytes, so a file that has since been damaged is passed over.
 pub fn RunFolder.load(self, agreed: Agreed) -> List<u8> {

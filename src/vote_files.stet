@@ -72,7 +72,7 @@ fn publish(
   claim if succeeds { are_renames_synced() }
   claim before hold(_, _, _, _) { timing is :held }
 
-  destination = run.subfolder(round_name(round))
+  destination = run.open_own_folder(round_name(round))
   draft = drafts.of_file(lock, contents)
   match timing {
     :at_once => date_if_late(draft, deadline)
@@ -92,7 +92,7 @@ fn hold(run: RunFolder, draft: Draft, round: Int, deadline: Moment) {
 
   loop {
     is_sealed = run.is_sealed(round)
-    run.check_still_there(round)
+    run.check_while_waiting(round)
     date_if_late(draft, deadline)
     if is_sealed or (Clock.now() >= deadline and draft.changed() >= deadline) { return }
     _ = tasks.sleep(min(deadline - Clock.now(), hold_interval))

@@ -65,7 +65,7 @@ pub fn take_part(run: RunFolder, name: Name, calculation: Step) -> Ending {
       if latest.member(name).retired_in is some(last_round) { return :retired(last_round) }
     } else {
       wrapper.play(round, latest) catch e {
-        run.search_for_gap(round)  // The others may have gone on, and the round been deleted.
+        run.check_after_error(round)
         fail e
       }
     }
@@ -219,7 +219,7 @@ fn Wrapper.see_sealed(self, round: Positive, members: [Member], deadline: Moment
 
   var watch = @run.watch(round), seats = members.map(member => Seat { member })
   while not @run.is_sealed(round) {
-    @run.check_still_there(round)
+    @run.check_while_waiting(round)
 
     // The time is read first. If it's past the deadline, the look then finds every timely vote.
     now = Clock.now()
