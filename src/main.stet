@@ -111,12 +111,9 @@ fn init(path: Path, roster: Roster, options: InitOptions) {
   creation.create(path, new_plan, initial_state)
 }
 
-fn play(run: RunFolder, name: Name, calculation: Step) -> wrapper.Ending {
+fn run_wrapper(run: RunFolder, name: Name, calculation: Step) -> wrapper.Ending {
   patience = max(run.plan.deadline, min_log_patience)
-  step_log.write_during(patience, () => wrapper.take_part(run, name, calculation)) catch e {
-    run.check_not_replaced()  // That's the real cause of any other error.
-    fail e
-  }
+  step_log.write_during(patience, () => wrapper.take_part(run, name, calculation))
 }
 
 fn print_state(run: RunFolder) -> Phase {
@@ -161,7 +158,7 @@ fn perform(action: Action) -> u8 {
         max_output_bytes: options.max_output,
       }
 
-      match play(run_folder.open_to_edit(folder.path()), name, calculation) {
+      match run_wrapper(run_folder.open_to_edit(folder.path()), name, calculation) {
         :run_over(phase) => conclude(phase)
         :retired(round) => {
           flush_output()

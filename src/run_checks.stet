@@ -10,7 +10,7 @@ part of run_folder
 const links_without_rounds = 3
 
 // If this succeeds, all that was read or opened before it belongs to this run.
-pub fn RunFolder.check_not_replaced(self) {
+fn RunFolder.check_not_replaced(self) {
   if not @own.is_in(@folder) {
     fail error.other("the run in {@folder.name} has been removed or replaced")
   }
@@ -33,8 +33,18 @@ fn RunFolder.check_before_seal(self, proposal: Decision) {
   @refuse_if_deleted(proposal.round, search)
 }
 
-// The others may have gone on, and the round been deleted.
-pub fn RunFolder.check_after_error(self, round: Int) { @refuse_if_deleted(round, :by_listing) }
+// Fails with the real cause of a wrapper's error, if its run was replaced, or if the others have
+// gone on and the round that it was playing has been deleted.
+pub fn RunFolder.check_after_error(self, round_in_play: Int?) {
+  if round_in_play is some(round) {
+    @refuse_if_deleted(round, :by_listing) catch e {
+      @check_not_replaced()  // Or what was listed may be another run.
+      fail e
+    }
+  }
+
+  @check_not_replaced()
+}
 
 // How to look for a later round.
 type Search = by_signs | by_listing

@@ -31,6 +31,15 @@ pub type Ending = run_over(Phase) | retired(round: Positive)
 
 // Plays until the run is complete or has halted, or this copy is retired.
 pub fn take_part(run: RunFolder, name: Name, calculation: Step) -> Ending {
+  var round_in_play: Int? = none
+  play_rounds(run, name, calculation, edit round_in_play) catch e {
+    run.check_after_error(round_in_play)
+    fail e
+  }
+}
+
+// If playing a round fails, that round is left in `round_in_play`.
+fn play_rounds(run: RunFolder, name: Name, calculation: Step, edit round_in_play: Int?) -> Ending {
   claim before Wrapper.play(_, _, _) { last RunFolder.follow returned none }
 
   // It announces the decision that it has read back, and never one that it only proposed.
@@ -64,10 +73,9 @@ pub fn take_part(run: RunFolder, name: Name, calculation: Step) -> Ending {
       Console.print(record.own_line(sealed, name, run.plan))
       if latest.member(name).retired_in is some(last_round) { return :retired(last_round) }
     } else {
-      wrapper.play(round, latest) catch e {
-        run.check_after_error(round)
-        fail e
-      }
+      round_in_play = round
+      wrapper.play(round, latest)
+      round_in_play = none
     }
   }
 
