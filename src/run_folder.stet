@@ -5,7 +5,6 @@ part run_checks
 
 import error
 import file_details
-import file_watch { TreeWatch }
 import io
 import json
 import ./decision { Decision }
@@ -21,7 +20,7 @@ import ./presence { CopyLock }
 import ./progress { Agreed, Progress }
 
 pub type RunFolder {
-  path: Path,
+  pub readonly path: Path,  // as it was given, though the run may have been moved since
   pub readonly folder: io.Folder,
   own: Identity,
   last_round_at_start: Int,
@@ -129,19 +128,6 @@ fn RunFolder.read_deadline(self, round: Int) -> Moment {
   file = path_in_round(round, deadline_name)
   saved = @folder.read(file)
   json.decode<Moment>(saved) catch e { fail damaged(@folder, file, "{e}") }
-}
-
-// A watch only makes a wrapper react sooner, so it can do without, as when the machine has run out.
-pub fn RunFolder.watch(self, round: Int) -> TreeWatch? {
-  watch = file_watch.watch_tree("{@path}/{round_name(round)}", []) catch _ { return none }
-
-  // It can only be set by name, and a watch on another run would be worse than none.
-  is_ours = @is_at_its_path() catch _ { false }
-  if is_ours { watch } else { none }
-}
-
-fn RunFolder.is_at_its_path(self) -> Bool {
-  io.stat(@path) is some(named) and @folder.stat() is some(own) and named.is_same_file(own)
 }
 
 pub fn RunFolder.is_sealed(self, round: Int) -> Bool {

@@ -1,9 +1,7 @@
 // One copy's part in a run. No wrapper leads, so any of them may stop or freeze at any point.
 import error
 import file_details
-import file_watch { TreeWatch }
 import io
-import tasks
 import ./ballots { Member }
 import ./decision { Seat, decide, has_known_vote, is_due }
 import ./digest
@@ -13,15 +11,10 @@ import ./plan { Name, Positive }
 import ./presence { CopyLock }
 import ./progress { Agreed, Phase, Progress }
 import ./record
+import ./round_watch { RoundWatch }
 import ./run_folder { RunFolder }
 import ./step { Step }
 import ./vote_files
-
-// A watch doesn't report that a wrapper has died or that the clock was set.
-const recheck_interval = 250ms
-
-// For a wrapper with no watch. Until it notices a seal, the next round's time is running out.
-const polling_interval = 10ms
 
 type Wrapper { run: read RunFolder, step: read Step, lock: CopyLock }
 
@@ -225,7 +218,7 @@ fn Wrapper.see_sealed(self, round: Positive, members: [Member], deadline: Moment
       and every seat in seen { time >= deadline or is_seen_last(round, seat) }
   }
 
-  var watch = @run.watch(round), seats = members.map(member => Seat { member })
+  var watch = RoundWatch(@run, round), seats = members.map(member => Seat { member })
   while not @run.is_sealed(round) {
     @run.check_while_waiting(round)
 
@@ -254,7 +247,7 @@ fn Wrapper.see_sealed(self, round: Positive, members: [Member], deadline: Moment
       return @run.seal(@lock, proposal)
     }
 
-    wait_for_change(edit watch, deadline - now)
+    watch.wait(deadline - now)
   }
 }
 
@@ -278,14 +271,4 @@ fn Wrapper.look_at(self, round: Positive, edit seat: Seat) {
   seat.posting = vote_files.find(@run, round, seat.member.name, () => {
     if @run.is_sealed(round) { fail AlreadySealed {} }
   })
-}
-
-fn wait_for_change(edit watch: TreeWatch?, longest: Duration) {
-  if edit watch is some(folder) {
-    _ = tasks.limit_waits(min(longest, recheck_interval), () => folder.next()) catch _ {
-      watch = none
-    }
-  } else {
-    _ = tasks.sleep(min(longest, polling_interval))
-  }
 }
