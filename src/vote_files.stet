@@ -70,7 +70,21 @@ fn publish(
   }
 
   claim if succeeds { are_renames_synced() }
+
+  // A vote that's only saved after the deadline never appears with a time from before it.
+  claim before io.Folder.rename_new(_, _, _) {
+    after io.Folder.stage returned _ {
+      (last Clock.now returned now and now < deadline) or was_seen_dated_late(deadline)
+    }
+  }
+
+  // A held vote only appears once it's dated too late, or its round is sealed. No other waits.
   claim before hold(_, _, _, _) { timing is :held }
+  claim before io.Folder.rename_new(_, _, _) {
+    timing is not :held
+      or RunFolder.is_sealed(_, round) returned true
+      or was_seen_dated_late(deadline)
+  }
 
   destination = run.open_own_folder(round_name(round))
   draft = drafts.of_file(lock, contents)
@@ -83,6 +97,10 @@ fn publish(
     destination.sync(name)  // The rename gave the vote its time.
     draft.sync_rename(destination)
   }
+}
+
+spec fn was_seen_dated_late(deadline: Moment) -> Bool {
+  last file_details.metadata_of returned details and details.changed.moment() >= deadline
 }
 
 // Waits until the saved draft is too late to count. Saving it after the deadline, or waiting on
