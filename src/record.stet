@@ -2,10 +2,10 @@
 import io
 import printf
 import ./ballots { Ballot, Member, Posting, Vote, ballot_of, quorum }
+import ./consequence
 import ./decision { Decision }
 import ./digest
 import ./plan { Name, Plan }
-import ./probation { member_after }
 import ./progress { Phase, Progress }
 import ./run_folder { RunFolder }
 import ./schedule { Fault }
@@ -134,10 +134,19 @@ fn headline(sealed: Decision) -> Text {
 }
 
 fn describe(ballot: Ballot, sealed: Decision, plan: Plan) -> Text {
-  var line = describe_ballot(ballot)
-  if consequence(ballot, sealed, plan) is some(words) { line += ": {words}" }
-  line
+  words: Text = match consequence.of(ballot, sealed, plan) {
+    :unchanged => return describe_ballot(ballot)
+    :excluded(left) => "EXCLUDED, reloads the agreed state, {to_serve(left)}"
+    :served_a_round(left) => to_serve(left)
+    :probation_restarted(left) => "probation starts again, {to_serve(left)}"
+    :returned => "RETURNS"
+    :retired => "RETIRED"
+  }
+
+  "{describe_ballot(ballot)}: {words}"
 }
+
+fn to_serve(rounds: Int) -> Text { "{rounds.with_noun("round", "rounds")} to serve" }
 
 fn describe_ballot(ballot: Ballot) -> Text {
   var line = "{ballot.member.name} "
@@ -151,22 +160,6 @@ fn describe_vote(vote: Vote) -> Text {
     :output(state) => "voted {digest.short(state)}"
     :failure(why) => "failed ({printf.replace_control_chars(why)})"
     :unreadable(why) => "cast an unreadable vote ({printf.replace_control_chars(why)})"
-  }
-}
-
-fn consequence(ballot: Ballot, sealed: Decision, plan: Plan) -> Text? {
-  // Without a majority, nobody can say which copy was wrong.
-  :agreed(state) = sealed.outcome else return none
-  after = member_after(ballot, state, sealed.round, plan)
-  if after.is_retired() { return "RETIRED" }
-
-  to_serve = "{after.probation_left.with_noun("round", "rounds")} to serve"
-  match (ballot.member.is_on_probation(), after.is_on_probation()) {
-    (false, false) => none
-    (false, true) => "EXCLUDED, reloads the agreed state, {to_serve}"
-    (true, true) if ballot.matches(state) => to_serve
-    (true, true) => "probation starts again, {to_serve}"
-    (true, false) => "RETURNS"
   }
 }
 

@@ -1,10 +1,10 @@
 // Sums up a run's decided rounds: each finding, each copy's score, and how many faults were played.
 import io
 import ./ballots { Ballot }
+import ./consequence
 import ./decision { Decision }
 import ./findings { Cause, Finding, findings_in }
 import ./plan { Name, Plan, Positive }
-import ./probation { member_after }
 import ./progress { Phase, Progress }
 import ./run_folder { RunFolder }
 
@@ -64,17 +64,13 @@ fn Report.add(edit self, sealed: Decision, plan: Plan) {
 }
 
 fn Score.add(edit self, ballot: Ballot, sealed: Decision, plan: Plan) {
-  :agreed(state) = sealed.outcome else return
-  if ballot.backs(state) { @backed += 1 }
-
-  after = member_after(ballot, state, sealed.round, plan)
-  @retired_in = after.retired_in
-  if after.is_retired() { return }
-
-  was_out = ballot.member.is_on_probation()
-  is_out = after.is_on_probation()
-  if is_out and not was_out { @excluded += 1 }
-  if was_out and not is_out { @returns.push(sealed.round) }
+  if sealed.outcome is :agreed(state) and ballot.backs(state) { @backed += 1 }
+  match consequence.of(ballot, sealed, plan) {
+    :excluded(_) => @excluded += 1
+    :returned => @returns.push(sealed.round)
+    :retired => @retired_in = sealed.round
+    :unchanged | :served_a_round(_) | :probation_restarted(_) => {}
+  }
 }
 
 fn Score.return_after(self, round: Int) -> Positive? {
