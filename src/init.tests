@@ -6,7 +6,7 @@ import server/scenarios {
   CommandResult, check_all_or_nothing, main_host, power_loss, read_file, run_command, write_file,
 }
 import ./main
-import ./rehearsal { tamper }
+import ./rehearsal { hold_at_each_operation, tamper }
 
 with scenarios
 
@@ -95,10 +95,7 @@ test "an init that fills the disk leaves the folder empty" {
 
 test "an init that's killed at any point leaves nothing in the next one's run" {
   with_tool(() => {
-    operation = each(1..=100)
-    (_, killed) =
-      sim.pause_at_file_operation(operation, 1m, () => run_command(init(".", "a")), sim.kill)
-    if operation == 100 { expect killed is none }  // So no operation was left out.
+    _ = hold_at_each_operation(100, () => run_command(init(".", "a")), sim.kill)
 
     had_finished = read_file("plan.json") is not none
     expect run_command(init(".", "b")).exit_code == if had_finished { 2 } else { 0 }
@@ -109,11 +106,8 @@ test "an init that's killed at any point leaves nothing in the next one's run" {
 
 // Holds `first` up before one of its file operations, and runs `second` meanwhile.
 fn each_race(first: Str, second: Str) -> (CommandResult, CommandResult) {
-  operation = each(1..=100)
-  (held, meanwhile) =
-    sim.pause_at_file_operation(operation, 1m, () => run_command(first), _ => run_command(second))
-  if operation == 100 { expect meanwhile is none }  // So no operation was left out.
-  (held, meanwhile else run_command(second))
+  held = hold_at_each_operation(100, () => run_command(first), _ => run_command(second))
+  (held.outcome, held.meanwhile else run_command(second))
 }
 
 test "of two inits that race, exactly one succeeds, with its own plan and state" {

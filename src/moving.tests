@@ -1,9 +1,10 @@
 // A run's name comes to stand for another run while its wrappers play.
 import file_details
 import io
-import sim
 import server/scenarios { run_command, start_command, wait, write_file }
-import ./rehearsal { all_exit_with, start_copy, tamper, with_init, with_run }
+import ./rehearsal {
+  all_exit_with, hold_at_each_operation, start_copy, tamper, with_init, with_run,
+}
 
 with scenarios
 
@@ -34,28 +35,24 @@ test "however and whenever a run is moved, its wrapper notices the last vote at 
     a = start_command("run {old_name} a calc slow")
     wait(500ms)
 
-    operation = each(1..=60)
     started = Clock.now()
-    (_, moved) = sim.pause_at_file_operation(
-      operation,
-      1m,
+    held = hold_at_each_operation(
+      60,
       () => wait(each(3s, 3125ms)),
-      _ => {
-        // By now it has waited for a change, so all that leads up to that has been covered.
-        if operation == 60 { expect Clock.now() - started > 750ms }
-        tamper(() => {
-          if move is :link_repointed {
-            io.remove("link")
-            file_details.make_symlink("other", "link")
-          } else {
-            io.rename("run", "old")
-            if move is :swapped { io.rename("other", "run") }
-          }
-        })
-      },
+      _ => tamper(() => {
+        if move is :link_repointed {
+          io.remove("link")
+          file_details.make_symlink("other", "link")
+        } else {
+          io.rename("run", "old")
+          if move is :swapped { io.rename("other", "run") }
+        }
+      }),
+      // By now it has waited for a change, so all that leads up to that has been covered.
+      is_far_enough: () => Clock.now() - started > 750ms,
     )
 
-    expect moved is not none
+    expect held.meanwhile is not none
     write_file("{new_name}/round-000001/b.output", "01")
     expect a.wait_for_exit(100ms) == 0
   })

@@ -1,8 +1,9 @@
 // Rounds are deleted from a run that has a later one.
 import io
-import sim
 import server/scenarios { read_file, run_command, wait, write_file }
-import ./rehearsal { agreed_state, all_exit_with, files_of_run, start_copy, tamper, with_run }
+import ./rehearsal {
+  agreed_state, all_exit_with, files_of_run, hold_at_each_operation, start_copy, tamper, with_run,
+}
 
 with scenarios
 
@@ -65,23 +66,20 @@ test "a wrapper that fell behind carries on exactly if it's past the missing rou
 test "wherever a wrapper is frozen, it doesn't decide a deleted round again" {
   set_time_limit(120s)
   with_run("a b c", 4, () => {
-    operation = each(1..=150)
     c = start_copy("c")
-    (exit_code, _) = sim.pause_at_file_operation(
-      operation,
-      1m,
+    held = hold_at_each_operation(
+      150,
       () => c.wait_for_exit(2m),
       _ => {
-        // By now it has voted, so all that leads up to that has been covered.
-        if operation == 150 { expect read_file("run/round-000001/c.output") is not none }
         expect all_exit_with(0, [start_copy("a"), start_copy("b")])
         delete_rounds([2, 3])
         lost: Path = each("run/round-000001", "run/round-000001/decision.json")
         tamper(() => io.remove_tree(lost))
       },
+      is_far_enough: () => read_file("run/round-000001/c.output") is not none,
     )
 
-    expect exit_code == 2 and c.stderr().contains("gone")
+    expect held.outcome == 2 and c.stderr().contains("gone")
     expect read_file("run/round-000001/decision.json") is none
   })
 }

@@ -1,29 +1,26 @@
 // A wrapper is held up before each of its file operations in turn, while the round's folder
 // changes.
 import io
-import sim
 import server/scenarios { main_host, run_command, wait, write_file }
-import ./rehearsal { deadline_of, record_text, shown, start_copy, wait_until, with_run }
+import ./rehearsal {
+  deadline_of, hold_at_each_operation, record_text, shown, start_copy, wait_until, with_run,
+}
 
 with scenarios
 
 // Runs a's wrapper to its end, and calls `change` while it's held up. Returns its exit code.
 fn run_a_around(change: concurrent fn()) -> Int? {
-  operation = each(1..=100)
   started = Clock.now()
-  (exit_code, changed) = sim.pause_at_file_operation(
-    operation,
-    1m,
+  held = hold_at_each_operation(
+    100,
     () => start_copy("a").wait_for_exit(2m),
-    _ => {
-      // By now it has waited for a change, so one whole look at the votes has been covered.
-      if operation == 100 { expect Clock.now() - started > 250ms }
-      change()
-    },
+    _ => change(),
+    // By now it has waited for a change, so one whole look at the votes has been covered.
+    is_far_enough: () => Clock.now() - started > 250ms,
   )
 
-  expect changed is not none
-  exit_code
+  expect held.meanwhile is not none
+  held.outcome
 }
 
 // Leaves round 1 open with a's vote in it, and no wrapper running.
@@ -83,34 +80,26 @@ test "what's written over a vote after the deadline doesn't count" {
 
 test "a run that moves on while it's being read isn't taken to be damaged" {
   with_run("a", 2, () => {
-    operation = each(1..=40)
-    (reader, wrapper) = sim.pause_at_file_operation(
-      operation,
-      1m,
-      () => run_command("state run"),
-      _ => run_command("run run a calc"),
-    )
-
-    if operation == 40 { expect wrapper is none }  // So no operation was left out.
-    expect wrapper is none or wrapper?.exit_code == 0
-    expect (reader.exit_code, reader.stdout[..]) is (3, "0") | (0, "012")
+    held =
+      hold_at_each_operation(40, () => run_command("state run"), _ => run_command("run run a calc"))
+    expect held.meanwhile is none or held.meanwhile?.exit_code == 0
+    expect (held.outcome.exit_code, held.outcome.stdout[..]) is (3, "0") | (0, "012")
   })
 }
 
 test "the record never shows a late vote as a good one, even if the round opens as it's read" {
   with_run("a b c", 1, () => {
-    operation = each(1..=40)
-    (shown_then, changed) = sim.pause_at_file_operation(operation, 1m, record_text, _ => {
+    held = hold_at_each_operation(40, record_text, _ => {
       post_first_vote()
       wait_until(deadline_of(1) + 1s)
       write_file("run/round-000001/b.output", "01")
     })
 
-    if operation == 1 {
+    shown_then = held.outcome
+    if held.operation == 1 {
       expect shown_then.contains("b cast no vote in time [late: voted")
     }
 
-    if operation == 40 { expect changed is none }  // So no operation was left out.
     expect shown_then.contains("not decided yet") and not shown_then.contains("b voted")
   })
 }

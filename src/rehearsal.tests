@@ -2,6 +2,7 @@
 import file_details
 import io
 import json
+import sim
 import system
 import tasks
 import server/scenarios {
@@ -78,6 +79,31 @@ pub fn deadline_of(round: Int) -> Moment {
 }
 
 pub fn wait_until(moment: Moment) { wait(moment - Clock.now()) }
+
+// `meanwhile` is none if the work ended before it came to that operation.
+pub data Held<A, B> { operation: Int, outcome: A, meanwhile: B? }
+
+// Runs the test once for each of the next `limit` file operations. The simulated processes are held
+// up just before that one while `meanwhile` runs, and it's given the one that was about to act.
+//
+// So that no operation is left out, `work` has to end before the last. Work that waits never ends,
+// so it gives `is_far_enough`, which has to be true by then.
+pub fn hold_at_each_operation<A, B>(
+  limit: Int,
+  work: concurrent fn() -> A,
+  meanwhile: concurrent fn(Int) -> B,
+  is_far_enough: concurrent fn() -> Bool = only_at_its_end,
+) -> Held<A, B> {
+  operation = each(1..=limit)
+  (outcome, seen) = sim.pause_at_file_operation(operation, 1m, work, caller => {
+    if operation == limit { expect is_far_enough() }
+    meanwhile(caller)
+  })
+
+  Held { operation, outcome, meanwhile: seen }
+}
+
+pub fn only_at_its_end() -> Bool { false }
 
 // Changes the simulated machine's files, as an operator or a stray step might.
 pub fn tamper(change: fn() fails io.Error) {

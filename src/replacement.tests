@@ -1,11 +1,11 @@
 // Another run takes the place of one whose wrappers are still alive.
 import file_details
 import io
-import sim
 import system
 import server/scenarios { run_command, wait }
 import ./rehearsal {
-  all_exit_with, files_of_run, start_copy, tamper, with_faults, with_init, with_run,
+  all_exit_with, files_of_run, hold_at_each_operation, start_copy, tamper, with_faults, with_init,
+  with_run,
 }
 
 with scenarios
@@ -32,11 +32,9 @@ test "wherever a wrapper is frozen, it leaves alone a new run with the same opti
   // Alone on the roster it would agree, and as one of three it would halt the run.
   roster = each("a", "a b c")
   with_init("{roster} {options}", () => {
-    operation = each(1..=300)
     leftover = start_copy("a")
-    (exit_code, meanwhile) = sim.pause_at_file_operation(
-      operation,
-      1m,
+    held = hold_at_each_operation(
+      300,
       () => leftover.wait_for_exit(2m),
       _ => {
         old_run = files_of_run()
@@ -45,8 +43,7 @@ test "wherever a wrapper is frozen, it leaves alone a new run with the same opti
       },
     )
 
-    (old_run, new_run) = meanwhile else return
-    expect operation < 300  // So no operation was left out.
+    (old_run, new_run) = held.meanwhile else return
 
     // Until it has made this folder, it may yet join the new run.
     if not old_run.has("wrappers") { return }
@@ -54,7 +51,7 @@ test "wherever a wrapper is frozen, it leaves alone a new run with the same opti
     expect files_of_run() == new_run
     announced = leftover.stdout().lines().size
     expect announced <= old_run.count((name, _) => name.ends_with("decision.json"))
-    expect exit_code == 2 and leftover.stderr().contains("replaced")
+    expect held.outcome == 2 and leftover.stderr().contains("replaced")
   })
 }
 
