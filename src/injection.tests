@@ -1,5 +1,5 @@
 import server/scenarios { read_file, wait, write_file }
-import ./rehearsal { agreed_state, all_exit_with, deadline_of, start_copy, wait_until, with_faults }
+import ./rehearsal { agreed_state, all_exit_with, deadline_of, start_copy, wait_until, with_run }
 
 test "bits are counted from the first byte's lowest" {
   (bit, expected) = each((0, [1, 255]), (7, [128, 255]), (8, [0, 254]), (15, [0, 127]))
@@ -35,7 +35,7 @@ test "a fault changes what its copy posts in its rounds, on probation too, and n
     ("late", some("012"), some("0123")),
     ("silent", none, none),
   )
-  with_faults("2-3 c {fault}", 4, () => {
+  with_run("a b c", 4, faults: "2-3 c {fault}", scene: () => {
     write_file("drill", "1 a crash")  // It's too late for this to matter.
     expect all_exit_with(0, [start_copy("a"), start_copy("b"), start_copy("c")])
     expect posted(2, "c") == second and posted(3, "c") == third
@@ -46,7 +46,7 @@ test "a fault changes what its copy posts in its rounds, on probation too, and n
 }
 
 test "a restarted wrapper applies its fault" with scenarios {
-  with_faults("2 c flip 9", 2, () => {
+  with_run("a b c", 2, faults: "2 c flip 9", scene: () => {
     others = [start_copy("a"), start_copy("b")]
     first = start_copy("c", "ok hang")
     wait(1s)
@@ -58,7 +58,7 @@ test "a restarted wrapper applies its fault" with scenarios {
 }
 
 test "a late or silent copy's wrapper still opens and seals its round" with scenarios {
-  with_faults("1 c {each("late", "silent")}", 1, () => {
+  with_run("a b c", 1, faults: "1 c {each("late", "silent")}", scene: () => {
     c = start_copy("c")
     wait(1s)
     for name in ["a", "b"] { write_file("run/round-000001/{name}.output", "01") }
@@ -69,7 +69,7 @@ test "a late or silent copy's wrapper still opens and seals its round" with scen
 test "a late output or failure is posted just after the deadline, and can't save the round"
     with scenarios {
   (behavior, vote) = each(("ok", "01"), ("crash", "it exited with 7\n"), ("4950", "01"))
-  with_faults("1 c late", 1, () => {
+  with_run("a b c", 1, faults: "1 c late", scene: () => {
     copies = [start_copy("c", behavior), start_copy("a")]
     wait(1s)
     wait_until(deadline_of(1) - 1ms)
@@ -81,7 +81,7 @@ test "a late output or failure is posted just after the deadline, and can't save
 }
 
 test "a late vote, even a huge one, takes no time from its copy's next round" with scenarios {
-  with_faults("1 c late", 2, () => {
+  with_run("a b c", 2, faults: "1 c late", scene: () => {
     c = start_copy("c", "{each("ok", "babble")} 1850")
     expect all_exit_with(0, [start_copy("a"), start_copy("b"), c])
     expect c.stdout().ends_with("1 round to serve\n")
@@ -89,7 +89,7 @@ test "a late vote, even a huge one, takes no time from its copy's next round" wi
 }
 
 test "a late copy doesn't wait out a round that was sealed early" with scenarios {
-  with_faults("1 c late", 2, () => {
+  with_run("a b c", 2, faults: "1 c late", scene: () => {
     copies = [start_copy("c"), start_copy("a"), start_copy("b")]
     wait(1s)
     write_file("run/round-000001/c.failure", "by hand")
@@ -98,7 +98,7 @@ test "a late copy doesn't wait out a round that was sealed early" with scenarios
 }
 
 test "a late vote whose round is sealed early is posted right after the seal" with scenarios {
-  with_faults("1 c late", 1, () => {
+  with_run("a b c", 1, faults: "1 c late", scene: () => {
     copies = [start_copy("c"), start_copy("a"), start_copy("b")]
     wait(1s)
     expect posted(1, "c") is none
@@ -110,7 +110,7 @@ test "a late vote whose round is sealed early is posted right after the seal" wi
 }
 
 test "a late vote stays late if its wrapper is killed or frozen while it waits" with scenarios {
-  with_faults("1 c late", 1, () => {
+  with_run("a b c", 1, faults: "1 c late", scene: () => {
     var c = start_copy("c")
     a = start_copy("a")
     is_killed = each(true, false)

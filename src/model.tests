@@ -1,7 +1,7 @@
 // Plays generated runs with real wrappers, and compares them with a model taken from the spec.
 import server/scenarios { run_command }
 import ./rehearsal {
-  Behavior, agreed_state, all_exit_with, record_text, shown, start_copy, with_init,
+  Behavior, agreed_state, all_exit_with, record_text, shown, start_copy, with_run,
 }
 
 const rounds = 6
@@ -219,10 +219,8 @@ fn play_and_compare(scripts: [List<Turn>], probation: Probation, limit: LapseLim
   }
 
   roster = List.filled_by(scripts.size, who => "c{who}").join(" ")
-  var options = "--rounds {rounds} --probation {probation} --deadline 2s --start-within 3s"
-  if not drill.is_empty() { options += " --faults drill" }
-  if limit is some(lapses) { options += " --retire-after {lapses}" }
-  with_init("{roster} {options}", drill: drill, scene: () => {
+  faults: Str? = if drill.is_empty() { none } else { drill }
+  with_run(roster, rounds, probation: probation, retire_after: limit, faults: faults, scene: () => {
     copies = List.filled_by(
       scripts.size,
       who => start_copy("c{who}", scripts[who].map(turn => turn.behavior.name).join(" ")),

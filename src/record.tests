@@ -1,7 +1,7 @@
 import json
 import server/scenarios { main_host, remove_file, run_command, wait, write_file }
 import ./rehearsal {
-  all_exit_with, make_unreadable, record_text, shown, start_copy, with_faults, with_init, with_run,
+  all_exit_with, make_unreadable, record_text, shown, start_copy, with_init, with_run,
 }
 
 with scenarios
@@ -210,7 +210,7 @@ test "a failure's text can't add a line to the record" {
 }
 
 test "a planned fault's mark ends its own copy's line, in run and in record" {
-  with_faults("1 c late\n2 c flip 0\n3 b silent", 4, () => {
+  with_run("a b c", 4, faults: "1 c late\n2 c flip 0\n3 b silent", scene: () => {
     c = start_copy("c", "ok crash")
     expect all_exit_with(1, [start_copy("a"), start_copy("b"), c])
     expect record_text() == """
@@ -234,7 +234,7 @@ test "a planned fault's mark ends its own copy's line, in run and in record" {
 }
 
 test "an open round marks its planned faults, and has no line for a copy that has posted nothing" {
-  with_faults("1 a stuck\n1 c silent\n2 b crash", 2, () => {
+  with_run("a b c", 2, faults: "1 a stuck\n1 c silent\n2 b crash", scene: () => {
     for name in ["a", "b", "c"] { _ = start_copy(name) }
     wait(1s)
     expect record_text().ends_with("""

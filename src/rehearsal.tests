@@ -40,15 +40,20 @@ fn calculate() -> u8 {
   if behavior is :crash { 7 } else { 0 }
 }
 
-// Creates a run of `copies`, with the initial state 0, a 2 s deadline and a probation of 2 rounds.
-pub fn with_run(copies: Str, rounds: Int, scene: fn()) {
-  with_init("{copies} --rounds {rounds} --probation 2 --deadline 2s --start-within 3s", scene)
-}
-
-// Creates such a run of a, b and c, with these lines as its planned faults.
-pub fn with_faults(faults: Str, rounds: Int, scene: fn()) {
-  options = "--rounds {rounds} --probation 2 --deadline 2s --start-within 3s"
-  with_init("a b c {options} --faults drill", scene, drill: faults)
+// Creates a run of `copies`, with the initial state 0 and a 2 s deadline. `faults` has the lines of
+// a file of planned faults.
+pub fn with_run(
+  copies: Str,
+  rounds: Int,
+  scene: fn(),
+  probation: Int = 2,
+  retire_after: Int? = none,
+  faults: Str? = none,
+) {
+  var options = "--rounds {rounds} --probation {probation} --deadline 2s --start-within 3s"
+  if retire_after is some(lapses) { options += " --retire-after {lapses}" }
+  if faults is not none { options += " --faults drill" }
+  with_init("{copies} {options}", scene, drill: faults else "")
 }
 
 // Creates a run with the initial state 0, and these arguments to `init`, which may name `drill`.

@@ -4,7 +4,7 @@ import io
 import system
 import server/scenarios { run_command, wait }
 import ./rehearsal {
-  all_exit_with, files_of_run, hold_at_each_operation, start_copy, tamper, with_faults, with_init,
+  all_exit_with, files_of_run, hold_at_each_operation, start_copy, tamper, with_init, with_run,
   with_run,
 }
 
@@ -58,7 +58,7 @@ test "wherever a wrapper is frozen, it leaves alone a new run with the same opti
 type Way = emptied | removed | contents_moved | plan_overwritten
 
 test "a wrapper that's waiting leaves at once, however the new run came" {
-  with_faults(each("", "1 a late"), 2, () => {
+  with_run("a b c", 2, faults: each("", "1 a late"), scene: () => {
     a = start_copy("a")
     wait(1s)
     expect run_command("init next a b c --rounds 10 --state seed").exit_code == 0

@@ -1,10 +1,10 @@
 import server/scenarios { CommandResult, run_command, wait, write_file }
-import ./rehearsal { all_exit_with, start_copy, with_faults, with_init }
+import ./rehearsal { all_exit_with, start_copy, with_init, with_run }
 
 with scenarios
 
 test "each lapse is paired with its copy's next return" {
-  with_faults("1 c flip 0\n2 c crash\n8 c late", 9, () => {
+  with_run("a b c", 9, faults: "1 c flip 0\n2 c crash\n8 c late", scene: () => {
     b = start_copy("b", "ok ok ok ok wrong")
     expect all_exit_with(0, [start_copy("a"), b, start_copy("c", "ok ok ok ok ok ok ok ok hang")])
     expect run_command("report run") == CommandResult {
@@ -25,7 +25,7 @@ test "each lapse is paired with its copy's next return" {
 }
 
 test "during a run, the report leaves out the open round but counts its planned faults" {
-  with_faults("1 c stuck\n2 c crash\n3-4 b silent", 4, () => {
+  with_run("a b c", 4, faults: "1 c stuck\n2 c crash\n3-4 b silent", scene: () => {
     for name in ["a", "b", "c"] {
       _ = start_copy(name, "ok {if name == "a" { "hang" } else { "ok" }}")
     }
@@ -63,7 +63,7 @@ test "the longest ranges are added up exactly, and copies are listed in roster o
 }
 
 test "a damaged decision or deadline is the same error for report as for record" {
-  with_faults("1 c crash", 3, () => {
+  with_run("a b c", 3, faults: "1 c crash", scene: () => {
     for name in ["a", "b", "c"] { _ = start_copy(name, "ok ok hang") }
     wait(1s)
     (file, lines) = each(("round-000002/decision.json", 0), ("round-000003/deadline.json", 5))

@@ -1,18 +1,13 @@
 // Real wrappers play runs that retire a copy.
 import server/scenarios { CommandResult, power_loss, read_file, run_command, wait, write_file }
 import ./rehearsal {
-  agreed_state, all_exit_with, babble, files_of_run, shown, start_copy, with_init,
+  agreed_state, all_exit_with, babble, files_of_run, shown, start_copy, with_run,
 }
 
 with scenarios
 
-fn with_limit(limit: Int, rounds: Int, scene: fn(), copies: Str = "a b c") {
-  options = "--rounds {rounds} --probation 2 --deadline 2s --start-within 3s"
-  with_init("{copies} {options} --retire-after {limit}", scene)
-}
-
 test "a hung or frozen copy only delays the rounds up to its retirement" {
-  with_limit(2, 9, () => {
+  with_run("a b c", 9, retire_after: 2, scene: () => {
     others = [start_copy("a"), start_copy("b")]
     c = start_copy("c", "hang ".repeat(9))
     wait(1s)
@@ -29,7 +24,7 @@ test "a hung or frozen copy only delays the rounds up to its retirement" {
 
 test "a retired wrapper exits with 4, even in the last round, or restarted after a halt" {
   (rounds, b_script, exit_code) = each((2, "", 0), (3, "", 0), (3, "ok ok wrong", 1))
-  with_limit(2, rounds, () => {
+  with_run("a b c", rounds, retire_after: 2, scene: () => {
     c = start_copy("c", "wrong crash")
     expect all_exit_with(exit_code, [start_copy("a"), start_copy("b", b_script)])
     expect all_exit_with(4, [c]) and c.stderr() == "vote: c was retired in round 2\n"
@@ -40,7 +35,7 @@ test "a retired wrapper exits with 4, even in the last round, or restarted after
 }
 
 test "a retired wrapper that's restarted during the run posts nothing" {
-  with_limit(1, 2, () => {
+  with_run("a b c", 2, retire_after: 1, scene: () => {
     others = [start_copy("a", "ok slow"), start_copy("b")]
     expect all_exit_with(4, [start_copy("c", "wrong")]) and all_exit_with(4, [start_copy("c")])
     expect others[0].exit_code() is none
@@ -49,7 +44,7 @@ test "a retired wrapper that's restarted during the run posts nothing" {
 }
 
 test "the count of lapses outlasts a power cut" {
-  with_limit(2, 3, () => {
+  with_run("a b c", 3, retire_after: 2, scene: () => {
     for name in ["a", "b"] { _ = start_copy(name) }
     _ = start_copy("c", "wrong hang")
     wait(500ms)
@@ -61,7 +56,7 @@ test "the count of lapses outlasts a power cut" {
 }
 
 test "a vote in a retired copy's name doesn't break a tie" {
-  with_limit(1, 2, () => {
+  with_run("a b c", 2, retire_after: 1, scene: () => {
     others = [start_copy("a", "ok slow"), start_copy("b", "ok wrong")]
     expect all_exit_with(4, [start_copy("c", "wrong")])
     wait(500ms)
@@ -71,7 +66,7 @@ test "a vote in a retired copy's name doesn't break a tie" {
 }
 
 test "no time goes on reading a huge vote in a retired copy's name" {
-  with_limit(1, 2, () => {
+  with_run("a b c", 2, retire_after: 1, scene: () => {
     a = start_copy("a")
     _ = start_copy("b", "ok hang")
     expect all_exit_with(4, [start_copy("c", "wrong")])
@@ -85,7 +80,7 @@ test "no time goes on reading a huge vote in a retired copy's name" {
 
 test "retiring copies doesn't shrink the majority that's needed" {
   (c_script, exit_code, state) = each(("ok ok", 0, "012"), ("ok wrong", 1, "01"))
-  with_limit(1, 2, copies: "a b c d e", scene: () => {
+  with_run("a b c d e", 2, retire_after: 1, scene: () => {
     remaining = [start_copy("a"), start_copy("b"), start_copy("c", c_script)]
     expect all_exit_with(4, [start_copy("d", "wrong"), start_copy("e", "crash")])
     expect all_exit_with(exit_code, remaining) and agreed_state() == state
@@ -94,7 +89,7 @@ test "retiring copies doesn't shrink the majority that's needed" {
 
 test "a copy that's restarted while the others' votes are being read isn't retired" {
   set_time_limit(120s)
-  with_limit(2, 2, copies: each("a b c", "b a c", "b c a"), scene: () => {
+  with_run(each("a b c", "b a c", "b c a"), 2, retire_after: 2, scene: () => {
     a = start_copy("a", "crash")
     wait(500ms)
     a.signal(:kill)
