@@ -6,7 +6,7 @@ import server/scenarios {
   CommandResult, check_all_or_nothing, main_host, power_loss, read_file, run_command, write_file,
 }
 import ./main
-import ./rehearsal { hold_at_each_operation, tamper }
+import ./rehearsal { hold_at_each_operation, on_machine, tamper }
 
 with scenarios
 
@@ -22,13 +22,8 @@ fn init(folder: Str, name: Str) -> Text { "init {folder} {name} --rounds 1 --sta
 
 // Which folder this is, whatever its name, and what's in it.
 fn look_in(folder: Path) -> (Int, List<Text>) {
-  main_host().run_function(() => {
-    (
-      file_details.metadata_of(io.Folder.open_to_read(folder)).inode,
-      io.list_names(folder),
-    ) catch _ {
-      panic("the disk works")
-    }
+  on_machine(() => {
+    (file_details.metadata_of(io.Folder.open_to_read(folder)).inode, io.list_names(folder))
   })
 }
 

@@ -10,7 +10,11 @@ type RosterSize = Int where 1 <= it <= 5
 type Probation = Int where 1 <= it <= 4
 type LapseLimit = Int where 1 <= it <= 3
 type RoundIndex = Int where 0 <= it < rounds
-data Fault { who: u8, round: RoundIndex, behavior: Behavior }
+
+// The model leaves out the time that it takes to read a vote, which for babble can matter.
+type Modeled = Behavior where it is not :babble
+
+data Fault { who: u8, round: RoundIndex, behavior: Modeled }
 
 // An output has no fifth byte until round 4.
 table Planned | words: Str {
@@ -23,7 +27,7 @@ table Planned | words: Str {
 }
 
 // What one copy's step does in one round, and what its wrapper is to do with the result.
-data Turn { behavior: Behavior = :ok, planned: Planned? = none }
+data Turn { behavior: Modeled = :ok, planned: Planned? = none }
 
 type Post = output(Text) | failure(Text) | nothing
 
@@ -261,7 +265,7 @@ test "a run that retires copies ends as the model says" (
   size: RosterSize,
   probation: Probation,
   limit: LapseLimit,
-  first_script: [Behavior; rounds],
+  first_script: [Modeled; rounds],
   faults: [Fault; 2],
   planned_faults: [(u8, RoundIndex, Planned); 2],
 ) with scenarios {

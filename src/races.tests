@@ -1,9 +1,9 @@
 // A wrapper is held up before each of its file operations in turn, while the round's folder
 // changes.
 import io
-import server/scenarios { main_host, run_command, wait, write_file }
+import server/scenarios { run_command, wait, write_file }
 import ./rehearsal {
-  deadline_of, hold_at_each_operation, record_text, shown, start_copy, wait_until, with_run,
+  deadline_of, hold_at_each_operation, record_text, shown, start_copy, tamper, wait_until, with_run,
 }
 
 with scenarios
@@ -66,12 +66,7 @@ test "what's written over a vote after the deadline doesn't count" {
     write_file("run/round-000001/b.output", "0X")
     exit_code = run_a_around(() => {
       wait_until(deadline_of(1) + 1s)
-      main_host()
-        .run_function(
-          () => io.open_to_write("run/round-000001/b.output").write_at(0, "01") catch _ {
-            panic("the disk works")
-          }
-        )
+      tamper(() => io.open_to_write("run/round-000001/b.output").write_at(0, "01"))
     })
 
     expect exit_code == 1

@@ -1,7 +1,7 @@
 import json
-import server/scenarios { main_host, remove_file, run_command, wait, write_file }
+import server/scenarios { remove_file, run_command, wait, write_file }
 import ./rehearsal {
-  all_exit_with, make_unreadable, record_text, shown, start_copy, with_init, with_run,
+  all_exit_with, make_unreadable, record_text, shown, start_copy, tamper, with_init, with_run,
 }
 
 with scenarios
@@ -45,9 +45,7 @@ test "a late vote is shown, and doesn't save a round that nobody had sealed" {
     expect record_text().ends_with("round 1: not decided yet\n  a voted {shown("01")}")
 
     wait(5s)
-    main_host().run_function(() => io.save("run/round-000001/b.output", "01") catch _ {
-      panic("the disk works")
-    })
+    tamper(() => io.save("run/round-000001/b.output", "01"))
 
     expect all_exit_with(1, [start_copy("c")])
     expect record_text() == """

@@ -13,19 +13,14 @@ import ./main
 
 // The step adds the round's number to the state. Its nth argument is how it behaves in round n,
 // or else how many milliseconds it takes to give the right answer.
-pub type Behavior = ok | slow | wrong | crash | hang
+pub type Behavior = ok | slow | wrong | crash | hang | babble
 
-// What the step prints when its argument is `babble`. The simulated disk reads it in 300 ms.
+// What a step that babbles prints. The simulated disk reads it in 300 ms.
 pub fn babble() -> Text { "x".repeat(10_000_000) }
 
 fn calculate() -> u8 {
   round = Env.get("VOTE_ROUND")?.to_int() else panic("the wrapper sets the round")
   word = "{Env.args().get(round - 1) else "ok"}"
-  if word == "babble" {
-    io.write_stdout(babble())
-    return 0
-  }
-
   behavior = if word.to_int() is some(ms) {
     _ = tasks.sleep(Duration.from_ms(ms))
     Behavior.ok
@@ -33,10 +28,14 @@ fn calculate() -> u8 {
     Behavior.from_name(word) else panic("it's a behavior")
   }
 
-  state = io.read_stdin()
   if behavior is :slow { _ = tasks.sleep(1s) }
   if behavior is :hang { _ = tasks.sleep(1h) }
-  io.write_stdout(concat([state, if behavior is :wrong { "X" } else { "{round}" }]))
+  io.write_stdout(match behavior {
+    :ok | :slow | :crash | :hang => concat([io.read_stdin(), "{round}"])
+    :wrong => concat([io.read_stdin(), "X"])
+    :babble => babble().into_bytes()
+  })
+
   if behavior is :crash { 7 } else { 0 }
 }
 
@@ -110,17 +109,17 @@ pub fn hold_at_each_operation<A, B>(
 
 pub fn only_at_its_end() -> Bool { false }
 
-// Changes the simulated machine's files, as an operator or a stray step might.
-pub fn tamper(change: fn() fails io.Error) {
-  main_host().run_function(() => change() catch _ { panic("the disk works") })
+// Works on the simulated machine's files, outside any of the program's processes.
+pub fn on_machine<R: Owned>(work: fn() -> R fails io.Error) -> R {
+  main_host().run_function(() => work() catch _ { panic("the disk works") })
 }
+
+// Changes those files, as an operator or a stray step might.
+pub fn tamper(change: fn() fails io.Error) { on_machine(change) }
 
 // Every name in the run's folder, with enough to tell whether its file has been touched.
 pub fn files_of_run() -> Map<Text, io.Stat> {
-  main_host().run_function(() => {
-    found = io.walk("run", _ => true) catch _ { panic("the disk works") }
-    Map.of(found, entry => (entry.name, entry.stat))
-  })
+  on_machine(() => Map.of(io.walk("run", _ => true), entry => (entry.name, entry.stat)))
 }
 
 pub fn make_unreadable(file: Path) { tamper(() => file_details.chmod(file, 0)) }
