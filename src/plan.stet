@@ -61,3 +61,11 @@ test "no copy is on the roster twice" {
   expect not is_roster(["a", "b", "a"])
   expect not is_roster([])
 }
+
+test "a plan from before faults and retirement has neither" {
+  saved = `{"roster": ["a"], "initial_state": "`
+    + digest.of("")
+    + `", "rounds": 1, "probation": 3, "deadline_ms": 3000, "start_within_ms": 0}`
+  expect json.decode_saved<Plan>(saved).faults.is_empty()
+  expect json.decode_saved<Plan>(saved).retire_after is none
+}

@@ -48,6 +48,15 @@ test "without a majority everyone halts, and a restart doesn't go on" {
   })
 }
 
+test "a damaged plan or initial state is reported" {
+  with_run("a b c", 2, () => {
+    file = each("run/plan.json", "run/initial-state")
+    write_file(file, "1")
+    shown = run_command("state run")
+    expect shown.exit_code == 2 and shown.stdout == "" and shown.stderr.contains(file)
+  })
+}
+
 test "a damaged decision is an error, and its round isn't decided again" {
   with_run("a b c", 2, () => {
     expect all_exit_with(0, [start_copy("a"), start_copy("b"), start_copy("c")])
