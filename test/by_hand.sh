@@ -68,8 +68,8 @@ write_run alone '["a"]' 3
 expect_exit 2 "$PROGRAM" run alone a -- ./no-such-step
 expect_output ''
 expect_text err no-such-step
-step='read n; echo $((n + 1)); if [ $VOTE_ROUND = 2 ]; then kill -KILL $$; fi'
-expect_exit 1 "$PROGRAM" run alone a -- sh -c "$step"
+die='if [ $VOTE_ROUND = 2 ]; then kill -KILL $$; fi'
+expect_exit 1 "$PROGRAM" run alone a -- sh -c "$count; $die"
 expect_output 'round 1: 1 of 1 agreed on 4355a46b19d3; a voted 4355a46b19d3
 round 2: HALTED without a majority; a failed (it was killed by signal 9)'
 expect_text err HALTED

@@ -29,7 +29,7 @@ finish() {
   for pid in $started; do expect_exit "$1" wait "$pid"; done
   started=
   expect_exit "$1" "$PROGRAM" state run
-  [ "$(cat out)" = "$2" ] || fail "the state is $(cat out), not $2"
+  expect_output "$2"
   expect_exit "$1" "$PROGRAM" record run
 }
 

@@ -4,13 +4,12 @@ set -eu
 . "$(dirname "$0")/helpers.sh"
 
 echo 0 > zero
-count='read n; echo $((n + 1))'
 
 echo "a wrapper that's past the deleted rounds carries on, and everything after it is refused"
 "$PROGRAM" init p a --rounds 7 --state zero
 prune='if [ $VOTE_ROUND = 6 ]; then rm -r p/round-00000[234]; fi'
 expect_exit 0 "$PROGRAM" run p a -- sh -c "$prune; $count"
-[ "$(grep -c '1 of 1 agreed' out)" = 7 ]
+expect_equal "the number of agreed rounds" "$(grep -c '1 of 1 agreed' out)" 7
 expect_text out 'round 7: 1 of 1 agreed on 10159baf262b; a voted 10159baf262b'
 expect_exit 2 "$PROGRAM" state p
 expect_output ''

@@ -5,7 +5,6 @@ set -eu
 
 echo 0 > zero
 echo 100 > hundred
-count='read n; echo $((n + 1))'
 
 echo "a wrapper leaves a folder that now holds another run, which goes on from its own seed"
 "$PROGRAM" init r a --rounds 2 --state zero

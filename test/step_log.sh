@@ -4,7 +4,6 @@ set -eu
 . "$(dirname "$0")/helpers.sh"
 
 echo 0 > zero
-count='read n; echo $((n + 1))'
 new_run() { rm -rf r; "$PROGRAM" init r a --state zero "$@"; }
 
 # Usage: flood BYTES. No message of the wrapper's has an @ in it.
@@ -13,7 +12,7 @@ flood() { printf '%s\n' "head -c $1 /dev/zero | tr '\\0' @ >&2 || exit 7"; }
 # Usage: expect_log BYTES NOTICES
 expect_log() {
   found="$(tr -cd @ < err | wc -c) $(grep -c dropped err || true)"
-  [ "$found" = "$1 $2" ] || fail "expected '$1 $2' bytes and notices, but got '$found'"
+  expect_equal "the count of bytes and notices" "$found" "$1 $2"
 }
 
 echo "a flood is cut short in each round, and the step still votes"
@@ -50,7 +49,7 @@ echo "a log that isn't read costs no vote, and only so much is kept for it"
 new_run --rounds 20
 "$PROGRAM" run r a -- sh -c "$(flood 2000000); $count" 2>&1 > out |
   { wait_for r/round-000020/decision.json; cat > err; }
-[ "$("$PROGRAM" state r)" = 20 ]
+expect_equal "the state" "$("$PROGRAM" state r)" 20
 expect_log $((17 * 1048576)) 20
 
 echo "nor does one that's never read, or is full or closed"
@@ -59,5 +58,5 @@ for redirection in '2<> unread' '2> /dev/full' '2>&-' '2>&1 > /dev/null | true';
   new_run --rounds 2
   expect_exit 0 timeout 60 sh -c "\"\$PROGRAM\" run r a -- sh -c \"\$0\" $redirection" \
     "$(flood 2000000); $count"
-  [ "$("$PROGRAM" state r)" = 2 ]
+  expect_equal "the state" "$("$PROGRAM" state r)" 2
 done
