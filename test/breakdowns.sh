@@ -1,5 +1,6 @@
 #!/bin/sh
-# Rehearses faults with the built program, $PROGRAM, and real processes, signals and locks.
+# Makes steps and wrappers break down, with the built program, $PROGRAM, and real processes, signals
+# and locks. Planned faults are in planned.sh.
 set -eu
 . "$(dirname "$0")/helpers.sh"
 

@@ -1,4 +1,4 @@
-// Faults in the wrappers and the machine, rather than in the step.
+// Wrappers die or freeze, and the machine fails. Planned faults are in injection.tests.
 import server/scenarios { HostProcess, power_loss, read_file, run_command, wait }
 import ./rehearsal { agreed_state, all_exit_with, record_text, shown, start_copy, with_run }
 
