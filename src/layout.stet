@@ -1,4 +1,4 @@
-// What everything in a run's folder is called. README.md shows the same layout to users.
+// What everything in a run's folder is called. README.md shows users the main files.
 //
 // Each `_name` is a bare name, within the folder that holds it. Only the `path_in` functions give
 // paths, and those start at the run's folder.
