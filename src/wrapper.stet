@@ -2,6 +2,7 @@
 //
 // `play_rounds` announces each decision, and plays each round that has none yet. To `play` one is
 // to open it, vote in it and see it sealed.
+import io
 import ./digest
 import ./identity { Identity }
 import ./injection
@@ -20,6 +21,10 @@ pub type Ending = run_over(Phase) | retired(round: Positive)
 
 // Plays until the run is complete or has halted, or this copy is retired.
 pub fn take_part(run: RunFolder, name: Name, calculation: Step) -> Ending {
+  // The claims on `play_rounds` cover every round and announcement.
+  claim never uses Wrapper.play except [play_rounds]
+  claim never uses Console.print except [play_rounds]
+
   var round_in_play: Int? = none
   play_rounds(run, name, calculation, edit round_in_play) catch e {
     run.check_after_error(round_in_play)
@@ -102,6 +107,8 @@ spec fn is_deadline_of(round: Positive, closes: Moment) -> Bool {
 
 // No copy keeps a state of its own, which is how one that was outvoted is brought back.
 fn Wrapper.vote(self, round: Positive, agreed: Agreed, deadline: Moment) {
+  claim never uses io.Folder.rename_new except [vote_files.post]
+
   // The step gets the agreed state, and all the time that's left.
   claim before Step.run(_, _, _, state, time_left) {
     digest.of(state) == agreed.state and last Clock.now returned now and time_left == deadline - now
